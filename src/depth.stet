@@ -1,0 +1,73 @@
+// How deep an exposure is. Noise is taken to come from the sky alone, so depth adds up as
+// *effective seconds*: the time that would give the same signal to noise at the zenith, with a
+// clear, moonless sky and median seeing.
+import json { Json }
+import ./direction { Direction }
+import ./numbers { Amount, Magnitude, Seconds }
+import ./sky { Sky }
+import ./weather { Conditions }
+
+pub type ExposureSeconds = Seconds where it >= 1, "must be at least 1"
+pub type Extinction = F64 where 0.0 <= it <= 5.0, "must be from 0 to 5 magnitudes"
+
+pub data Filter is Json {
+  name: Text,
+  exposure_seconds: ExposureSeconds,
+  depth: Magnitude,           // What one exposure reaches if all of its seconds are effective.
+  sky_brightness: Magnitude,  // For a square arcsecond of dark sky at the zenith.
+  extinction: Extinction,     // For each airmass.
+  share: Amount = 1.0,        // Of the exposing time, relative to the other filters' shares.
+}
+
+// Returns the limiting magnitude of a stack of exposures, or none if it has gathered no light.
+pub fn Filter.stacked_depth(self, effective_seconds: F64) -> F64? {
+  if effective_seconds <= 0.0 { return none }
+  @depth + 1.25 * (effective_seconds / F64(@exposure_seconds)).log10()
+}
+
+// Treats the air as a shell around the earth, so the result is finite at the horizon.
+pub fn airmass(sine_of_altitude: F64) -> F64 {
+  radius = 707.0  // The earth's, in heights of the shell.
+  height = radius * sine_of_altitude
+  (height * height + 2.0 * radius + 1.0).sqrt() - height
+}
+
+// Returns the effective seconds that each second of exposure gives.
+pub fn Filter.efficiency(self, target: Direction, now: Sky, conditions: Conditions) -> F64 {
+  air = airmass(target.dot(now.zenith))
+  background = @dark_sky(air) + @moonlight(target, air, now)
+  weather_efficiency(conditions) * @efficiency_through(air, background)
+}
+
+// Returns the efficiency with no moon, no cloud and median seeing.
+pub fn Filter.dark_efficiency(self, air: F64) -> F64 { @efficiency_through(air, @dark_sky(air)) }
+
+pub fn weather_efficiency(conditions: Conditions) -> F64 {
+  dimmed(2.0 * conditions.cloud_loss) / (conditions.blur * conditions.blur)
+}
+
+// Signal counts twice, and is set against the sky under a star's image, whose width grows as the
+// airmass to the power 0.6.
+fn Filter.efficiency_through(self, air: F64, background: F64) -> F64 {
+  dimmed(2.0 * @extinction * (air - 1.0)) / (air.pow(1.2) * background)
+}
+
+// Returns the moonless sky's brightness, as a multiple of that at the zenith.
+fn Filter.dark_sky(self, air: F64) -> F64 { air * dimmed(@extinction * (air - 1.0)) }
+
+// Returns scattered moonlight in the same unit, by Krisciunas and Schaefer (1991).
+fn Filter.moonlight(self, target: Direction, air: F64, now: Sky) -> F64 {
+  moon_height = now.moon.dot(now.zenith)
+  if moon_height <= 0.0 { return 0.0 }
+
+  phase = now.moon_phase()
+  moon_magnitude = 3.84 + 0.026 * phase + 4e-9 * phase.powi(4) + @extinction * airmass(moon_height)
+  cosine = target.dot(now.moon)
+  scattering = 229_087.0 * (1.06 + cosine * cosine)
+    + 1_412_538.0 * dimmed(target.degrees_from(now.moon) / 16.0)
+  nanolamberts = scattering * dimmed(moon_magnitude) * (1.0 - dimmed(@extinction * air))
+  nanolamberts / (34.08 * dimmed(@sky_brightness - 22.5))
+}
+
+// Returns the fraction of light that's left after it's dimmed by this many magnitudes.
+fn dimmed(magnitudes: F64) -> F64 { (-0.9210340371976183 * magnitudes).exp() }

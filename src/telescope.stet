@@ -1,0 +1,59 @@
+// Where the telescope may point, and what it costs to get there.
+import json { Json }
+import math { pi }
+import ./direction { Direction }
+import ./numbers { Positive, Seconds }
+import ./sky { Sky }
+
+pub type Altitude = F64 where 0.0 <= it <= 90.0, "must be from 0 to 90 degrees"
+pub type Separation = F64 where 0.0 <= it <= 180.0, "must be from 0 to 180 degrees"
+
+pub data Telescope is Json {
+  min_altitude: Altitude,
+  min_moon_distance: Separation,
+  slew_degrees_per_second: Positive,
+  settle_seconds: Seconds,
+  filter_change_seconds: Seconds,
+}
+
+// Returns whether a target is within both limits now, and stays within them for `seconds`.
+pub fn Telescope.may_follow(self, target: Direction, now: Sky, seconds: Int) -> Bool {
+  claim if result {
+    lowest_altitude(target, now.zenith, seconds) >= @min_altitude
+  }
+
+  claim if result {
+    least_moon_distance(target, now.moon, seconds) >= @min_moon_distance
+  }
+
+  lowest_altitude(target, now.zenith, seconds) >= @min_altitude
+    and least_moon_distance(target, now.moon, seconds) >= @min_moon_distance
+}
+
+// A target is lowest at one end of the time, unless it passes under the pole in between.
+fn lowest_altitude(target: Direction, zenith: Direction, seconds: Int) -> F64 {
+  along = target.x * zenith.x + target.y * zenith.y
+  across = target.x * zenith.y - target.y * zenith.x
+  first_hour_angle = across.atan2(along)
+  last_hour_angle = first_hour_angle + (sky.turn_rate * F64(seconds)).to_radians()
+  farthest = min(max(first_hour_angle.abs(), last_hour_angle), pi)
+  sine = target.z * zenith.z + along.hypot(across) * farthest.cos()
+  sine.clamp(-1.0, 1.0).asin().to_degrees()
+}
+
+// This is a lower bound: it supposes that the moon heads straight for the target at full speed.
+fn least_moon_distance(target: Direction, moon: Direction, seconds: Int) -> F64 {
+  max(target.degrees_from(moon) - sky.max_moon_rate * F64(seconds), 0.0)
+}
+
+// Every exposure pays for settling, even one of the same field, which stands for a small offset.
+pub fn Telescope.move_seconds(self, from: Direction, to: Direction) -> Int {
+  // Rounding in `degrees_from` mustn't turn no slew at all into a second of it.
+  degrees = max(from.degrees_from(to) - 1e-5, 0.0)
+  slew = (degrees / @slew_degrees_per_second).ceil().to_int() else panic("a slew is finite")
+  @settle_seconds + slew
+}
+
+pub fn Telescope.change_seconds(self, from_filter: Size, to_filter: Size) -> Seconds {
+  if from_filter == to_filter { 0 } else { @filter_change_seconds }
+}

@@ -3,7 +3,7 @@
 // clear, moonless sky and median seeing.
 import json { Json }
 import ./direction { Direction }
-import ./numbers { Amount, Magnitude, Seconds }
+import ./numbers { Magnitude, Positive, Seconds }
 import ./sky { Sky }
 import ./weather { Conditions }
 
@@ -16,7 +16,7 @@ pub data Filter is Json {
   depth: Magnitude,           // What one exposure reaches if all of its seconds are effective.
   sky_brightness: Magnitude,  // For a square arcsecond of dark sky at the zenith.
   extinction: Extinction,     // For each airmass.
-  share: Amount = 1.0,        // Of the exposing time, relative to the other filters' shares.
+  share: Positive = 1.0,      // Of the exposing time, relative to the other filters' shares.
 }
 
 // Returns the limiting magnitude of a stack of exposures, or none if it has gathered no light.

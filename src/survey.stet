@@ -1,0 +1,102 @@
+// The two input files: the survey's settings, in JSON, and its fields, in CSV.
+import csv
+import json { Json }
+import time
+import ./depth { Filter }
+import ./numbers { Amount }
+import ./pairs { PairWindow }
+import ./sky { Latitude, Site }
+import ./telescope { Telescope }
+import ./weather { Climate }
+
+// What a strategy cares about. README.md says what each weight multiplies.
+pub data Weights is Json {
+  depth: Amount = 0.0,
+  evenness: Amount = 0.0,
+  revisit: Amount = 0.0,
+  pair: Amount = 0.0,
+  filter_share: Amount = 0.0,
+  move: Amount = 0.0,
+  filter_change: Amount = 0.0,
+}
+
+// A strategy's name becomes part of a file's name.
+pub type StrategyName = Text
+  where not it.is_empty() and it.bytes.all(b => b is 'a'..='z' | '0'..='9' | '-' | '_'),
+    "must be made of lower-case letters, digits, - and _"
+
+pub data Strategy is Json { name: StrategyName, weights: Weights }
+
+pub type Nights = Int where it >= 1, "must be at least 1"
+pub type SunAltitude = F64 where -90.0 <= it <= 0.0, "must be from -90 to 0 degrees"
+
+pub type Filters = List<Filter>
+  where are_distinct(it.map(filter => filter.name)), "must list one or more, each with its own name"
+
+pub type Strategies = List<Strategy>
+  where are_distinct(it.map(strategy => Text(strategy.name))),
+    "must list one or more, each with its own name"
+
+pub data Survey is Json {
+  first_night: time.Date,
+  nights: Nights,
+  seed: Int = 1,
+  site: Site,
+  night_sun_altitude: SunAltitude = -18.0,
+  telescope: Telescope,
+  filters: Filters,
+  weather: Climate,
+  pair_window: PairWindow,
+  revisit_nights: Nights,
+  strategies: Strategies,
+}
+
+pub type RightAscension = F64 where 0.0 <= it <= 360.0, "must be from 0 to 360 degrees"
+pub type FieldName = Text where not it.is_blank(), "can't be blank"
+
+// The position is in J2000 degrees.
+pub data Field is csv.Csv { name: FieldName, ra: RightAscension, dec: Latitude }
+
+pub data BadInput { message: Text }
+
+fn are_distinct(names: [Text]) -> Bool {
+  not names.is_empty()
+    and names.all(name => not name.is_blank())
+    and Set.of(names).size == names.size
+}
+
+// `nights` and `seed` replace the file's own.
+pub fn read_survey(text: Str, nights: Nights? = none, seed: Int? = none) -> Survey {
+  var survey = json.decode_strict<Survey>(text, accepts_non_finite: false) catch e {
+    fail BadInput { message: "{e}" }
+  }
+
+  survey.nights = nights else survey.nights
+  survey.seed = seed else survey.seed
+  if not (survey.first_night.plus_days(survey.nights) is some(after) and after.year < 9999) {
+    fail BadInput { message: "the season must end before the year 9999" }
+  }
+
+  survey
+}
+
+// Returns the date of the evening on which a night begins. The first night is 0.
+pub fn Survey.date_of(self, night: Int) -> time.Date {
+  @first_night.plus_days(night) else panic("the season's end was checked when it was read")
+}
+
+pub fn read_fields(text: Str) -> List<Field> {
+  fields = csv.decode<Field>(text, ',', csv.RecordOptions { trim_cells: true }) catch e {
+    fail BadInput { message: "{e}" }
+  }
+
+  if fields.is_empty() { fail BadInput { message: "there are no fields" } }
+  var names = Set<Text>()
+  for field in fields {
+    if not names.add(field.name) {
+      fail BadInput { message: "two fields are named {field.name}" }
+    }
+  }
+
+  fields
+}

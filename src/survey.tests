@@ -1,0 +1,45 @@
+const example: Str = embed "../example/survey.json"
+
+fn problem_with(was: Str, now: Str) -> Text {
+  expect example.contains(was)
+  _ = read_survey(example.replace(was, now)) catch e { return e.message }
+  "accepted"
+}
+
+fn problem_in_fields(text: Str) -> Text {
+  _ = read_fields(text) catch e { return e.message }
+  "accepted"
+}
+
+test "the example is read, and options replace its nights and seed" {
+  survey = read_survey(example)
+  expect survey.filters.map(filter => filter.name) == ["g", "r", "i", "z"]
+  expect "{survey.date_of(survey.nights - 1)}" == "2029-12-31"
+  expect read_survey(example, nights: 5, seed: 9) == Survey { ..survey, nights: 5, seed: 9 }
+}
+
+test "a mistake in the survey is named" {
+  expect problem_with("-30.24", "-91") == `"site.latitude": must be from -90 to 90 degrees`
+  expect problem_with(`"evenness": 4`, `"eveness": 4`).contains("eveness")
+  expect problem_with(`"pair": 6`, `"pair": -6`).contains("must be from 0 to 1000000")
+  expect problem_with("0.08, 0.08,", "0.08,").contains("one for each month")
+  expect problem_with("1200", "3601").contains("can't be more than max_gap_seconds")
+  expect problem_with(`"exposure_seconds": 90`, `"exposure_seconds": 0`).contains("at least 1")
+  expect problem_with(`"name": "r"`, `"name": "g"`).contains("its own name")
+  expect problem_with(`"cadence"`, `"deep"`).contains("its own name")
+  expect problem_with(`"cadence"`, `"../up"`).contains("lower-case letters")
+  expect problem_with("1096", each("3000000", "9223372036854775807")).contains("year 9999")
+}
+
+test "fields are found by their columns' names" {
+  expect read_fields("dec,notes,name,ra\r\n-28.1, deep,CDFS, 53.1\r\n")
+    == [Field { name: "CDFS", ra: 53.1, dec: -28.1 }]
+}
+
+test "a mistake in the fields is named" {
+  expect problem_in_fields("name,ra,dec\n") == "there are no fields"
+  expect problem_in_fields("name,ra,dec\na,1,2\na,3,4\n") == "two fields are named a"
+  expect problem_in_fields("name,ra,dec\na,1,2\nb,3,95\n").contains("line 3")
+  expect problem_in_fields("name,ra,dec\na,NaN,2\n").contains("ra")
+  expect problem_in_fields("name,ra\na,1\n").contains("dec")
+}

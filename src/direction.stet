@@ -34,6 +34,9 @@ pub fn Direction.degrees_from(self, other: Direction) -> F64 {
   @dot(other).clamp(-1.0, 1.0).acos().to_degrees()
 }
 
+// Returns the cosine of the latitude.
+pub fn Direction.distance_from_axis(self) -> F64 { (@x * @x + @y * @y).sqrt() }
+
 // Increases the longitude.
 pub fn Direction.turned_about_z(self, turn: Turn) -> Direction {
   Direction { x: @x * turn.cos - @y * turn.sin, y: @x * turn.sin + @y * turn.cos, z: @z }

@@ -1,7 +1,9 @@
 // Values that several modules' tests share.
 import time
 import ./depth { Filter }
+import ./pairs { PairWindow }
 import ./sky { Second, Site }
+import ./survey { Strategy, Survey, Weights }
 import ./telescope { Telescope }
 import ./weather { Climate }
 
@@ -38,4 +40,28 @@ pub fn blue() -> Filter {
 
 pub fn red() -> Filter {
   Filter { name: "z", exposure_seconds: 200, depth: 23.0, sky_brightness: 19.6, extinction: 0.07 }
+}
+
+pub const balanced = Weights {
+  depth: 3.0,
+  evenness: 2.0,
+  revisit: 1.0,
+  pair: 3.0,
+  filter_share: 0.5,
+  move: 2.0,
+  filter_change: 0.3,
+}
+
+pub fn small_survey() -> Survey {
+  Survey {
+    first_night: time.Date { year: 2027, month: 1, day: 10 },
+    nights: 10,
+    site: pachon,
+    telescope: scope,
+    filters: [blue(), red()],
+    weather: climate(),
+    pair_window: PairWindow { min_gap_seconds: 1200, max_gap_seconds: 3600 },
+    revisit_nights: 3,
+    strategies: [Strategy { name: "balanced", weights: balanced }],
+  }
 }

@@ -41,6 +41,11 @@ pub fn Site.zenith_at(self, time: Second) -> Direction {
 // Returns degrees above the horizon, without refraction.
 pub fn altitude(target: Direction, zenith: Direction) -> F64 { 90.0 - target.degrees_from(zenith) }
 
+// Returns the sine of the altitude that a target has when it crosses the meridian.
+pub fn highest_sine(target: Direction, zenith: Direction) -> F64 {
+  target.z * zenith.z + target.distance_from_axis() * zenith.distance_from_axis()
+}
+
 // Returns the moon's phase angle, which is 0 degrees when it's full and 180 when it's new.
 pub fn Sky.moon_phase(self) -> F64 { 180.0 - @moon.degrees_from(@sun) }
 

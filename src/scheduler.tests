@@ -1,0 +1,109 @@
+import ./coverage { Exposure }
+import ./fixtures { small_survey }
+
+fn on_equator(degrees: F64) -> Direction { Direction.of_degrees(degrees, 0.0) }
+
+// The telescope is on the equator and points at the zenith, and the moon is down.
+fn midnight() -> Situation {
+  Situation {
+    sky: Sky {
+      time: 10_000,
+      zenith: on_equator(0.0),
+      sun: on_equator(180.0),
+      moon: on_equator(170.0),
+    },
+    conditions: Conditions { is_closed: false, cloud_loss: 0.0, blur: 1.0 },
+    pointing: on_equator(0.0),
+    filter: 0,
+    deadline: 20_000,
+  }
+}
+
+fn untouched() -> Coverage { Coverage(3, 2, small_survey().pair_window) }
+
+fn Coverage.expose(edit self, field: Size, start: Second, filter: Size = 0) {
+  _ = @record(Exposure {
+    field,
+    filter,
+    picked_at: start,
+    start,
+    end: start + 300,
+    effective_seconds: 300.0,
+  })
+}
+
+// Field 0 is 40 degrees east of the zenith, field 1 is 10 degrees west, and field 2 is too low.
+fn pick_for(
+  weights: Weights,
+  now: Situation = midnight(),
+  coverage: Coverage = untouched(),
+) -> Pick? {
+  survey = small_survey()
+  targets = [on_equator(40.0), on_equator(-10.0), on_equator(65.0)]
+  Scheduler { survey, weights, targets }.choose(now, coverage)
+}
+
+test "a tie goes to the first field and filter, and the pick has its price" {
+  expect pick_for(Weights {}, Situation { ..midnight(), filter: 1 })
+    == Pick { field: 0, filter: 0, move_seconds: 24, change_seconds: 120, exposure_seconds: 300 }
+}
+
+test "depth prefers a high field, and a red filter under the moon" {
+  expect pick_for(Weights { depth: 1.0 })?.field == 1
+
+  moonlit = Situation { ..midnight(), sky: Sky { ..midnight().sky, moon: on_equator(-60.0) } }
+  expect pick_for(Weights { depth: 1.0, filter_change: 0.05 }, moonlit)?.filter == 1
+  expect pick_for(Weights { depth: 1.0, filter_change: 0.05 })?.filter == 0
+}
+
+test "moves and filter changes are avoided if they have weight" {
+  expect pick_for(
+    Weights { move: 1.0 },
+    Situation { ..midnight(), pointing: on_equator(30.0) },
+  )?.field == 0
+  expect pick_for(Weights { move: 1.0 })?.field == 1
+  expect pick_for(Weights { filter_change: 1.0 }, Situation { ..midnight(), filter: 1 })?.filter
+    == 1
+}
+
+test "evenness prefers the shallow field, and filter_share the neglected filter" {
+  var coverage = untouched()
+  coverage.expose(0, 0)
+  expect pick_for(Weights { evenness: 1.0 }, coverage: coverage)?.field == 1
+  expect pick_for(Weights { filter_share: 1.0 }, coverage: coverage)?.filter == 1
+}
+
+test "revisit prefers the field that has waited longest" {
+  var coverage = untouched()
+  coverage.expose(1, 0)
+  coverage.begin_night(1)
+  coverage.expose(0, 1000)
+  coverage.begin_night(2)
+  expect pick_for(Weights { revisit: 1.0 }, coverage: coverage)?.field == 1
+}
+
+test "pair prefers a field whose exposure would start inside the window" {
+  // Field 1 is 9 seconds away, or 129 with a change of filter.
+  (first, field, filter) =
+    each((8809, 1, 0), (8810, 1, 1), (8930, 0, 0), (6409, 1, 0), (6408, 0, 0))
+  var coverage = untouched()
+  coverage.expose(1, first)
+  pick = pick_for(Weights { pair: 1.0 }, coverage: coverage)
+  expect (pick?.field, pick?.filter) == (field, filter)
+}
+
+test "no weight can buy a field that's too low or too near the moon" {
+  var coverage = untouched()
+  coverage.expose(1, 7000)
+  coverage.expose(2, 8000)
+  now = Situation { ..midnight(), sky: Sky { ..midnight().sky, moon: on_equator(-35.0) } }
+  expect pick_for(Weights { pair: 1e6 }, now, coverage)?.field == 0
+
+  between = Situation { ..midnight(), sky: Sky { ..midnight().sky, moon: on_equator(15.0) } }
+  expect pick_for(fixtures.balanced, between) is none
+}
+
+test "an exposure has to end by the deadline" {
+  expect pick_for(Weights {}, Situation { ..midnight(), deadline: 10_309 })?.field == 1
+  expect pick_for(Weights {}, Situation { ..midnight(), deadline: 10_308 }) is none
+}

@@ -1,7 +1,7 @@
 // Chooses each exposure: of all the fields and filters that the telescope may take, the one that a
 // strategy's weights score highest.
 import ./coverage { Coverage, FieldRecord }
-import ./depth
+import ./depth { ExposureSeconds }
 import ./direction { Direction }
 import ./sky { Second, Sky }
 import ./survey { Survey, Weights }
@@ -27,7 +27,7 @@ pub data Pick {
   filter: Size,
   move_seconds: Int,
   change_seconds: Int,
-  exposure_seconds: Int,
+  exposure_seconds: ExposureSeconds,
 }
 
 pub fn Pick.seconds(self) -> Int { @move_seconds + @change_seconds + @exposure_seconds }

@@ -1,0 +1,143 @@
+// Plays one stretch of darkness, from its first second to its last.
+import ./coverage { Coverage, Exposure }
+import ./direction { Direction }
+import ./scheduler { Pick, Scheduler, Situation }
+import ./sky { Second }
+import ./timesheet { Span, Tally, Timesheet }
+import ./weather { Conditions, DayWeather }
+
+// With nothing to take, the scheduler looks again after this long.
+const idle_seconds = 60
+
+// After an exposure the telescope stands still, and the sky turns past it.
+pub data Mount { pointing: Direction, stopped_at: Second, filter: Size }
+
+// An exposure, with the altitude, the moon's distance and the weather at its middle.
+pub data Entry {
+  exposure: Exposure,
+  altitude: F64,
+  moon_distance: F64,
+  conditions: Conditions,
+  partner: Second?,  // The start of the exposure whose pair this one completes.
+}
+
+pub data Logbook { tally: Tally = Tally {}, entries: List<Entry> = [] }
+
+spec fn is_within_limits(scheduler: Scheduler, exposure: Exposure) -> Bool {
+  exposure.field < scheduler.targets.size
+    and scheduler.survey.telescope.may_follow(
+      scheduler.targets[exposure.field],
+      scheduler.survey.site.sky_at(exposure.picked_at),
+      exposure.end - exposure.picked_at,
+    )
+}
+
+pub fn play(
+  scheduler: Scheduler,
+  span: Span,
+  weather: DayWeather,
+  edit mount: Mount,
+  edit coverage: Coverage,
+) -> Logbook {
+  // Every second is counted once, and those counted as exposing are the exposures' own.
+  claim result.tally.total() == span.end - span.start
+  claim result.tally.exposing
+    == result.entries.sum(entry => entry.exposure.end - entry.exposure.start)
+
+  // Every exposure is within the limits and in the dark, and is over before the next is picked.
+  claim every entry in result.entries { is_within_limits(scheduler, entry.exposure) }
+  claim every entry in result.entries {
+    span.start <= entry.exposure.picked_at <= entry.exposure.start < entry.exposure.end <= span.end
+  }
+
+  claim every at in 1..result.entries.size {
+    result.entries[at - 1].exposure.end <= result.entries[at].exposure.picked_at
+  }
+
+  var sheet = Timesheet(span), entries = List<Entry>()
+  while sheet.now < span.end {
+    invariant every entry in entries { is_within_limits(scheduler, entry.exposure) }
+    invariant every entry in entries {
+      span.start
+        <= entry.exposure.picked_at
+        <= entry.exposure.start
+        < entry.exposure.end
+        <= sheet.now
+    }
+
+    invariant every at in 1..entries.size {
+      entries[at - 1].exposure.end <= entries[at].exposure.picked_at
+    }
+
+    deadline = min(weather.next_dome_change(sheet.now), span.end)
+    conditions = weather.at(sheet.now)
+    if conditions.is_closed {
+      sheet.spend(:closed, deadline - sheet.now)
+      continue
+    }
+
+    now = Situation {
+      sky: scheduler.survey.site.sky_at(sheet.now),
+      conditions,
+      pointing: sky.after_turning(mount.pointing, sheet.now - mount.stopped_at),
+      filter: mount.filter,
+      deadline,
+    }
+
+    pick = scheduler.choose(now, coverage) else {
+      sheet.spend(:idle, min(idle_seconds, deadline - sheet.now))
+      continue
+    }
+
+    entries.push(expose(scheduler, pick, weather, edit sheet, edit coverage))
+    mount = Mount {
+      pointing: scheduler.targets[pick.field],
+      stopped_at: sheet.now,
+      filter: pick.filter,
+    }
+  }
+
+  Logbook { tally: sheet.tally, entries }
+}
+
+fn expose(
+  scheduler: Scheduler,
+  pick: Pick,
+  weather: DayWeather,
+  edit sheet: Timesheet,
+  edit coverage: Coverage,
+) -> Entry {
+  claim result.exposure.field == pick.field and result.exposure.picked_at == old sheet.now
+  claim result.exposure.start == old sheet.now + pick.move_seconds + pick.change_seconds
+  claim result.exposure.end == result.exposure.start + pick.exposure_seconds
+  claim old sheet.now <= result.exposure.start and result.exposure.end == sheet.now
+  claim sheet.span == old sheet.span
+  claim sheet.tally.exposing == old sheet.tally.exposing + pick.exposure_seconds
+
+  picked_at = sheet.now
+  sheet.spend(:moving, pick.move_seconds)
+  sheet.spend(:changing_filters, pick.change_seconds)
+  start = sheet.now
+  sheet.spend(:exposing, pick.exposure_seconds)
+
+  target = scheduler.targets[pick.field]
+  middle = scheduler.survey.site.sky_at(start + pick.exposure_seconds / 2)
+  conditions = weather.at(middle.time)
+  efficiency = scheduler.survey.filters[pick.filter].efficiency(target, middle, conditions)
+  exposure = Exposure {
+    field: pick.field,
+    filter: pick.filter,
+    picked_at,
+    start,
+    end: sheet.now,
+    effective_seconds: efficiency * F64(pick.exposure_seconds),
+  }
+
+  Entry {
+    exposure,
+    altitude: sky.altitude(target, middle.zenith),
+    moon_distance: target.degrees_from(middle.moon),
+    conditions,
+    partner: coverage.record(exposure),
+  }
+}

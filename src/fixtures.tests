@@ -3,7 +3,7 @@ import time
 import ./depth { Filter }
 import ./pairs { PairWindow }
 import ./sky { Second, Site }
-import ./survey { Strategy, Survey, Weights }
+import ./survey { Field, Strategy, Survey, Weights }
 import ./telescope { Telescope }
 import ./weather { Climate }
 
@@ -64,4 +64,13 @@ pub fn small_survey() -> Survey {
     revisit_nights: 3,
     strategies: [Strategy { name: "balanced", weights: balanced }],
   }
+}
+
+// Spreads fields evenly over the whole sky.
+pub fn scattered_fields(count: Size) -> List<Field> {
+  List.filled_by(count, at => Field {
+    name: "f{at}",
+    ra: (F64(at) * 137.508).floor_mod(360.0),
+    dec: ((2.0 * F64(at) + 1.0) / F64(count) - 1.0).asin().to_degrees(),
+  })
 }

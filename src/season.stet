@@ -1,0 +1,62 @@
+// Plays all of a survey's nights under one strategy.
+import time
+import ./coverage { Coverage }
+import ./darkness
+import ./direction { Direction }
+import ./night { Entry, Mount }
+import ./scheduler { Scheduler }
+import ./sky { Second }
+import ./survey { Field, Strategy, Survey }
+import ./timesheet { Span, Tally }
+import ./weather { Weather }
+
+// `noon` is the one before the night, and `dark` has the spans of darkness up to the next.
+pub data Night { date: time.Date, noon: Second, dark: List<Span> }
+
+pub fn Night.seconds(self) -> Int { @dark.sum(span => span.end - span.start) }
+
+pub fn calendar(survey: Survey) -> List<Night> {
+  List.filled_by(survey.nights, number => {
+    date = survey.date_of(number)
+    noon = darkness.noon_of(survey.site, date)
+    Night { date, noon, dark: darkness.dark_spans(survey.site, noon, survey.night_sun_altitude) }
+  })
+}
+
+pub data Outcome { strategy: Text, tally: Tally, coverage: Coverage }
+
+// Passes each exposure to `on_entry`, with the date of its night, and keeps only the totals.
+pub fn play<E>(
+  survey: Survey,
+  fields: [Field],
+  nights: [Night],
+  strategy: Strategy,
+  on_entry: fn(time.Date, Entry) fails E,
+) -> Outcome {
+  require not nights.is_empty()
+
+  // The totals count every dark second of the season once.
+  claim if succeeds {
+    result.tally.total() == nights.sum(each => each.dark.sum(span => span.end - span.start))
+  }
+
+  catalog = fields.map(field => Direction.of_degrees(field.ra, field.dec))
+  began = nights[0].noon
+  var mount = Mount { pointing: survey.site.zenith_at(began), stopped_at: began, filter: 0 }
+  var weather = Weather(survey.weather, survey.seed), tally = Tally {}
+  var coverage = Coverage(fields.size, survey.filters.size, survey.pair_window)
+
+  for number, tonight in nights {
+    targets = sky.precessed(catalog, tonight.noon)
+    scheduler = Scheduler { survey, weights: strategy.weights, targets }
+    day = weather.next_day(tonight.noon, tonight.date.month)
+    coverage.begin_night(number)
+    for span in tonight.dark {
+      log = night.play(scheduler, span, day, edit mount, edit coverage)
+      tally.add(log.tally)
+      for entry in log.entries { on_entry(tonight.date, entry) }
+    }
+  }
+
+  Outcome { strategy: strategy.name, tally, coverage }
+}

@@ -1,0 +1,174 @@
+// These tests audit whole seasons from their exposures alone.
+import ./fixtures { balanced, scattered_fields, small_survey }
+import ./pairs { PairWindow }
+import ./sky { Site }
+import ./survey { Weights }
+import ./telescope { Telescope }
+
+data Played { outcome: Outcome, entries: List<(time.Date, Entry)> }
+
+fn played(survey: Survey, fields: [Field], weights: Weights) -> Played {
+  var entries = List<(time.Date, Entry)>()
+  strategy = Strategy { name: "any", weights }
+  outcome =
+    play(survey, fields, calendar(survey), strategy, (date, entry) => entries.push((date, entry)))
+  Played { outcome, entries }
+}
+
+fn expect_within_limits(survey: Survey, fields: [Field], season: Played) {
+  for (_, entry) in season.entries {
+    exposure = entry.exposure
+    field = fields[exposure.field]
+    target = sky.precessed([Direction.of_degrees(field.ra, field.dec)], exposure.start)[0]
+    for part in 0..=4 {
+      now = survey.site.sky_at(
+        exposure.picked_at + (exposure.end - 1 - exposure.picked_at) * part / 4
+      )
+      expect sky.altitude(target, now.zenith) >= survey.telescope.min_altitude
+      expect target.degrees_from(now.moon) >= survey.telescope.min_moon_distance
+      expect sky.altitude(now.sun, now.zenith) < survey.night_sun_altitude
+    }
+  }
+}
+
+// Marks each second with what the telescope was doing, and counts the marks.
+fn expect_counted_once(survey: Survey, season: Played) {
+  var expected = Tally {}, weather = Weather(survey.weather, survey.seed), filter = 0
+  for tonight in calendar(survey) {
+    day = weather.next_day(tonight.noon, tonight.date.month)
+    var is_free = List.filled(86_400, false)
+    for span in tonight.dark {
+      for second in span.start..span.end {
+        if day.at(second).is_closed {
+          expected.closed += 1
+        } else {
+          is_free[second - day.noon] = true
+        }
+      }
+    }
+
+    for (date, entry) in season.entries {
+      if date != tonight.date { continue }
+      exposure = entry.exposure
+      expect is_free[exposure.picked_at - day.noon..exposure.end - day.noon].all(free => free)
+      is_free[exposure.picked_at - day.noon..exposure.end - day.noon].fill(false)
+
+      change = if exposure.filter == filter { 0 } else { survey.telescope.filter_change_seconds }
+      move = exposure.start - exposure.picked_at - change
+      expect move >= survey.telescope.settle_seconds
+      expected.moving += move
+      expected.changing_filters += change
+      expected.exposing += survey.filters[exposure.filter].exposure_seconds
+      filter = exposure.filter
+    }
+
+    expected.idle += is_free.count(free => free)
+  }
+
+  expect season.outcome.tally == expected
+}
+
+fn expect_sound_pairs(window: PairWindow, season: Played) {
+  var unpaired = Map<Second, (time.Date, Size)>(), pairs = 0
+  for (date, entry) in season.entries {
+    if entry.partner is some(first) {
+      expect unpaired.swap_remove(first) == (date, entry.exposure.field)
+      expect window.min_gap_seconds <= entry.exposure.start - first <= window.max_gap_seconds
+      pairs += 1
+    } else {
+      unpaired[entry.exposure.start] = (date, entry.exposure.field)
+    }
+  }
+
+  expect season.outcome.coverage.fields.sum(field => field.pairs) == pairs
+}
+
+fn audit(survey: Survey, weights: Weights) -> Played {
+  fields = scattered_fields(30)
+  season = played(survey, fields, weights)
+  expect_within_limits(survey, fields, season)
+  expect_counted_once(survey, season)
+  expect_sound_pairs(survey.pair_window, season)
+  season
+}
+
+test "an ordinary month keeps the rules, and keeps the telescope busy" {
+  season = audit(Survey { ..small_survey(), nights: 30 }, balanced)
+  tally = season.outcome.tally
+  expect tally.closed > 0 and tally.changing_filters > 0 and tally.exposing > 20 * tally.idle
+  expect season.entries.count(((_, entry)) => entry.partner is not none) > 100
+}
+
+table Place  | site: Site {
+  south_pole | Site { latitude: -90.0, longitude: 0.0 }
+  chile      | Site { latitude: -30.24, longitude: -70.75 }
+  date_line  | Site { latitude: 0.0, longitude: 180.0 }
+  arctic     | Site { latitude: 74.92, longitude: 0.0 }
+  north_pole | Site { latitude: 90.0, longitude: -180.0 }
+}
+
+type Level = Int where 0 <= it <= 3
+
+test "any site, date, telescope and weights keep the rules" (
+  place: Place,
+  day: u16,
+  seed: Int,
+  levels: [Level; 12],
+) {
+  set_time_limit(120s)
+  survey = Survey {
+    ..small_survey(),
+    first_night: time.Date.from_day_number(Int(day) - 10_000),
+    nights: 2,
+    seed,
+    site: place.site,
+    night_sun_altitude: -6.0 * F64(levels[0]),
+    pair_window: PairWindow { min_gap_seconds: 600 * levels[1], max_gap_seconds: 1800 },
+    telescope: Telescope {
+      min_altitude: 25.0 * F64(levels[2]),
+      min_moon_distance: 40.0 * F64(levels[3]),
+      slew_degrees_per_second: F64(10).powi(1 - levels[4]),
+      settle_seconds: 5 * levels[5],
+      filter_change_seconds: 400 * levels[6],
+    },
+  }
+
+  _ = audit(survey, Weights {
+    depth: F64(levels[7]),
+    evenness: F64(levels[8]),
+    revisit: F64(levels[8]),
+    pair: 100.0 * F64(levels[9]),
+    filter_share: F64(levels[10]),
+    move: F64(levels[11]),
+  })
+}
+
+test "a night in two parts keeps the rules" {
+  survey = Survey {
+    ..small_survey(),
+    first_night: time.Date { year: 2027, month: 11, day: 1 },
+    nights: 3,
+    site: Place.arctic.site,
+    night_sun_altitude: 0.0,
+  }
+
+  expect calendar(survey).any(tonight => tonight.dark.size == 2)
+  _ = audit(survey, balanced)
+}
+
+test "nights follow one another without sharing a second" (place: Place, day: u16) {
+  first_night = time.Date.from_day_number(day)
+  nights = calendar(Survey { ..small_survey(), first_night, nights: 3, site: place.site })
+  spans = nights.flat_map(tonight => tonight.dark)
+  for at in 1..spans.size { expect spans[at - 1].end <= spans[at].start }
+  for at in 1..nights.size { expect nights[at].noon == nights[at - 1].noon + 86_400 }
+}
+
+test "strategies share their weather, and a season repeats exactly" {
+  fields = scattered_fields(30)
+  first = played(small_survey(), fields, balanced)
+  other = played(small_survey(), fields, Weights { depth: 1.0 })
+  expect first.entries != other.entries
+  expect first.outcome.tally.closed == other.outcome.tally.closed
+  expect first.entries == played(small_survey(), fields, balanced).entries
+}

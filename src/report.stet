@@ -1,0 +1,140 @@
+// The table that compares strategies, with a column for each.
+import unicode
+import ./coverage { FieldRecord }
+import ./direction { Direction }
+import ./season { Night, Outcome }
+import ./sky
+import ./survey { Field, Survey }
+import ./timesheet { Activity }
+
+const no_value = "-"
+
+// One strategy's cells, each with the label of its row.
+type Column = List<(Text, Text)>
+
+pub fn render(survey: Survey, fields: [Field], nights: [Night], outcomes: [Outcome]) -> Text {
+  require not outcomes.is_empty()
+
+  dark_seconds = nights.sum(night => night.seconds())
+  var text = "{nights.size.with_noun("night", "nights")} from {survey.first_night}, "
+    + "with {(F64(dark_seconds) / 3600.0).to_fixed(1)} dark hours and weather seed {survey.seed}\n"
+
+  rising = rising_fields(survey, fields, nights[0])
+  text.add(fields.size.with_noun("field", "fields"))
+  if rising.size < fields.size {
+    text.add(", with {fields.size - rising.size} always too low and left out of the percentiles")
+  }
+
+  columns = outcomes.map(outcome => column(survey, dark_seconds, rising, outcome))
+  rows = List.filled_by(columns[0].size, row => {
+    var cells: List<Text> = [columns[0][row].0]
+    for each in columns { cells.push(each[row].1) }
+    cells
+  })
+
+  alignments =
+    List.filled_by(columns.size + 1, at => if at == 0 { unicode.Align.left } else { :right })
+  "{text}\n\n{unicode.format_table(rows, alignments)}"
+}
+
+// Returns the positions of the fields that ever get above the altitude limit.
+fn rising_fields(survey: Survey, fields: [Field], night: Night) -> List<Size> {
+  targets =
+    sky.precessed(fields.map(field => Direction.of_degrees(field.ra, field.dec)), night.noon)
+  zenith = survey.site.zenith_at(night.noon)
+  limit = survey.telescope.min_altitude.to_radians().sin()
+  var rising = List<Size>()
+  for at, target in targets {
+    if sky.highest_sine(target, zenith) >= limit { rising.push(at) }
+  }
+
+  rising
+}
+
+fn column(survey: Survey, dark_seconds: Int, rising: [Size], outcome: Outcome) -> Column {
+  var cells: Column = [("", outcome.strategy), ("Share of the dark time", "")]
+  for activity in Activity.all {
+    cells.push(
+      ("  {activity.name.replace("_", " ")}", percent(outcome.tally.of(activity), dark_seconds))
+    )
+  }
+
+  cells
+    + depth_cells(survey, rising, outcome)
+    + visit_cells(survey, rising, outcome.coverage.fields)
+    + pair_cells(outcome.coverage.fields)
+}
+
+// A field that was never exposed counts as the shallowest, so neglecting one can't flatter a
+// strategy.
+fn depth_cells(survey: Survey, rising: [Size], outcome: Outcome) -> Column {
+  var cells: Column = [("", ""), ("Stacked depth, in magnitudes", "")]
+  for at, filter in survey.filters {
+    stacks =
+      rising.map(field => outcome.coverage.fields[field].effective_seconds[at]).sorted_by(s => s)
+    for (label, rank) in [("median field", 50), ("10th percentile", 10)] {
+      cell = if percentile(stacks, rank) is some(seconds)
+          and filter.stacked_depth(seconds) is some(depth) {
+        depth.to_fixed(2)
+      } else {
+        no_value
+      }
+
+      cells.push(("  {filter.name}, {label}", cell))
+    }
+
+    exposing = outcome.coverage.filters[at].exposing_seconds
+    cells.push(("  {filter.name}, share of exposing", percent(exposing, outcome.tally.exposing)))
+  }
+
+  cells
+}
+
+fn visit_cells(survey: Survey, rising: [Size], records: [FieldRecord]) -> Column {
+  nights = rising.map(field => records[field].nights.size).sorted()
+  gaps = records.flat_map(record => record.gaps()).sorted()
+  on_time = gaps.count(gap => gap <= survey.revisit_nights)
+  [
+    ("", ""),
+    ("Visits", ""),
+    ("  exposures", count(records.sum(record => record.exposures))),
+    ("  fields never visited", count(records.count(record => record.exposures == 0))),
+    ("  nights seen, median field", count(percentile(nights, 50))),
+    ("  nights seen, 10th percentile", count(percentile(nights, 10))),
+    ("", ""),
+    ("Gaps between visits, in nights", ""),
+    ("  median", count(percentile(gaps, 50))),
+    ("  90th percentile", count(percentile(gaps, 90))),
+    ("  longest", count(gaps.last())),
+    ("  {survey.revisit_nights} or fewer", percent(on_time, gaps.size)),
+  ]
+}
+
+fn pair_cells(records: [FieldRecord]) -> Column {
+  pairs = records.sum(record => record.pairs)
+  paired_nights = records.sum(record => record.paired_nights)
+  [
+    ("", ""),
+    ("Same-night pairs", ""),
+    ("  completed", count(pairs)),
+    ("  exposures in a pair", percent(2 * pairs, records.sum(record => record.exposures))),
+    (
+      "  a field's nights with a pair",
+      percent(paired_nights, records.sum(record => record.nights.size)),
+    ),
+  ]
+}
+
+// Returns the smallest item that at least `rank` percent of the items don't exceed.
+pub fn percentile<T: Copy>(ascending: [T], rank: Int) -> T? {
+  require 1 <= rank <= 100
+
+  if ascending.is_empty() { return none }
+  ascending[(ascending.size * rank).ceil_div(100) - 1]
+}
+
+fn count(number: Int?) -> Text { number.map(n => n.with_commas()) else no_value }
+
+fn percent(part: Int, whole: Int) -> Text {
+  if whole == 0 { no_value } else { "{(100.0 * F64(part) / F64(whole)).to_fixed(1)}%" }
+}

@@ -1,0 +1,90 @@
+import ./coverage { Coverage, Exposure }
+import ./fixtures { small_survey }
+import ./timesheet { Span, Tally }
+
+test "percentiles are by nearest rank" {
+  tens = List.filled_by(10, at => (at + 1) * 10)
+  expect [10, 11, 50, 90, 100].map(rank => percentile(tens, rank)) == [10, 20, 50, 90, 100]
+  expect percentile([7], 10) == 7
+  expect percentile(tens[..0], 50) is none
+}
+
+// Field 0 is seen on nights 0, 1 and 8, with a pair on the first. Field 1 is seen on nights 1
+// and 4.
+fn busy() -> Outcome {
+  var coverage = Coverage(4, 2, small_survey().pair_window)
+  for (night, second, field) in [
+    (0, 0, 0),
+    (0, 1500, 0),
+    (1, 0, 0),
+    (1, 400, 1),
+    (4, 0, 1),
+    (8, 0, 0),
+  ] {
+    if night != coverage.night { coverage.begin_night(night) }
+    start = night * 86_400 + second
+    _ = coverage.record(Exposure {
+      field,
+      filter: 0,
+      picked_at: start,
+      start,
+      end: start + 300,
+      effective_seconds: 1500.0,
+    })
+  }
+
+  tally = Tally { exposing: 1800, moving: 360, changing_filters: 72, idle: 1368, closed: 3600 }
+  Outcome { strategy: "busy", tally, coverage }
+}
+
+test "the report's numbers match a season worked out by hand" {
+  survey = small_survey()
+  fields = [("a", -30.0), ("b", -40.0), ("neglected", -50.0), ("north", 60.0)].map(
+    ((name, dec)) => Field { name, ra: 10.0, dec }
+  )
+  night = Night { date: survey.first_night, noon: 0, dark: [Span { start: 0, end: 7200 }] }
+  lazy = Outcome {
+    strategy: "lazy",
+    tally: Tally { idle: 3600, closed: 3600 },
+    coverage: Coverage(4, 2, survey.pair_window),
+  }
+
+  expect render(survey, fields, [night], [busy(), lazy]) == """
+    1 night from 2027-01-10, with 2.0 dark hours and weather seed 1
+    4 fields, with 1 always too low and left out of the percentiles
+
+                                      busy   lazy
+    Share of the dark time
+      exposing                       25.0%   0.0%
+      moving                          5.0%   0.0%
+      changing filters                1.0%   0.0%
+      idle                           19.0%  50.0%
+      closed                         50.0%  50.0%
+
+    Stacked depth, in magnitudes
+      g, median field                25.75      -
+      g, 10th percentile                 -      -
+      g, share of exposing          100.0%      -
+      z, median field                    -      -
+      z, 10th percentile                 -      -
+      z, share of exposing            0.0%      -
+
+    Visits
+      exposures                          6      0
+      fields never visited               2      4
+      nights seen, median field          2      0
+      nights seen, 10th percentile       0      0
+
+    Gaps between visits, in nights
+      median                             3      -
+      90th percentile                    7      -
+      longest                            7      -
+      3 or fewer                     66.7%      -
+
+    Same-night pairs
+      completed                          1      0
+      exposures in a pair            33.3%      -
+      a field's nights with a pair   20.0%      -
+
+    """
+}

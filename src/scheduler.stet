@@ -68,10 +68,13 @@ fn Scheduler.priced(self, field: Size, filter: Size, now: Situation) -> Pick {
 fn Scheduler.score(self, pick: Pick, now: Situation, coverage: Coverage) -> F64 {
   record = coverage.fields[pick.field]
   start = now.sky.time + pick.move_seconds + pick.change_seconds
+
+  // The pair has to be due already, or a needless filter change would be a way to wait for it.
+  completes_pair = record.tonight.is_due(now.sky.time) and record.tonight.is_due(start)
   @weights.depth * @quality(pick, now)
     + @weights.evenness * @shallowness(record, pick.filter, coverage)
     + @weights.revisit * @urgency(record, coverage.night)
-    + @weights.pair * F64(Int(record.tonight.is_due(start)))
+    + @weights.pair * F64(Int(completes_pair))
     + @weights.filter_share * @hours_behind(pick.filter, coverage)
     - @weights.move * F64(pick.move_seconds) / 60.0
     - @weights.filter_change * F64(pick.change_seconds) / 60.0

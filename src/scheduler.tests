@@ -82,14 +82,13 @@ test "revisit prefers the field that has waited longest" {
   expect pick_for(Weights { revisit: 1.0 }, coverage: coverage)?.field == 1
 }
 
-test "pair prefers a field whose exposure would start inside the window" {
-  // Field 1 is 9 seconds away, or 129 with a change of filter.
-  (first, field, filter) =
-    each((8809, 1, 0), (8810, 1, 1), (8930, 0, 0), (6409, 1, 0), (6408, 0, 0))
+test "pair prefers a field that's due now, and still will be when its exposure starts" {
+  // Field 1 is 9 seconds away.
+  (first, field) = each((8800, 1), (8801, 0), (8810, 0), (8930, 0), (6409, 1), (6408, 0))
   var coverage = untouched()
   coverage.expose(1, first)
   pick = pick_for(Weights { pair: 1.0 }, coverage: coverage)
-  expect (pick?.field, pick?.filter) == (field, filter)
+  expect (pick?.field, pick?.filter) == (field, 0)
 }
 
 test "no weight can buy a field that's too low or too near the moon" {

@@ -39,10 +39,18 @@ pub fn Filter.efficiency(self, target: Direction, now: Sky, conditions: Conditio
   weather_efficiency(conditions) * @efficiency_through(air, background)
 }
 
-// Returns the efficiency with no moon, no cloud and median seeing.
-pub fn Filter.dark_efficiency(self, air: F64) -> F64 { @efficiency_through(air, @dark_sky(air)) }
+// Compares an exposure now with one of the same target at its highest, with no moon, no cloud and
+// median seeing. A field that never gets high can then compete with one that passes overhead.
+pub fn Filter.quality(self, target: Direction, now: Sky, conditions: Conditions) -> F64 {
+  air = least_airmass(target, now.zenith)
+  @efficiency(target, now, conditions) / @efficiency_through(air, @dark_sky(air))
+}
 
-pub fn weather_efficiency(conditions: Conditions) -> F64 {
+pub fn least_airmass(target: Direction, zenith: Direction) -> F64 {
+  airmass(sky.highest_sine(target, zenith))
+}
+
+fn weather_efficiency(conditions: Conditions) -> F64 {
   dimmed(2.0 * conditions.cloud_loss) / (conditions.blur * conditions.blur)
 }
 
@@ -57,16 +65,40 @@ fn Filter.dark_sky(self, air: F64) -> F64 { air * dimmed(@extinction * (air - 1.
 
 // Returns scattered moonlight in the same unit, by Krisciunas and Schaefer (1991).
 fn Filter.moonlight(self, target: Direction, air: F64, now: Sky) -> F64 {
-  moon_height = now.moon.dot(now.zenith)
-  if moon_height <= 0.0 { return 0.0 }
+  by_dust = 1_412_538.0 * dimmed(target.degrees_from(now.moon) / 16.0)
+  scattering = by_air(target.dot(now.moon)) + by_dust
+  scattering * @moon_brightness(now) * (1.0 - dimmed(@extinction * air))
+}
+
+// Rayleigh scattering, by the cosine of the angle from the moon.
+fn by_air(cosine: F64) -> F64 { 229_087.0 * (1.06 + cosine * cosine) }
+
+// Returns the moonlight that reaches the site, divided by the dark sky's brightness in
+// nanolamberts.
+fn Filter.moon_brightness(self, now: Sky) -> F64 {
+  height = now.moon.dot(now.zenith)
+  if height <= 0.0 { return 0.0 }
 
   phase = now.moon_phase()
-  moon_magnitude = 3.84 + 0.026 * phase + 4e-9 * phase.powi(4) + @extinction * airmass(moon_height)
-  cosine = target.dot(now.moon)
-  scattering = 229_087.0 * (1.06 + cosine * cosine)
-    + 1_412_538.0 * dimmed(target.degrees_from(now.moon) / 16.0)
-  nanolamberts = scattering * dimmed(moon_magnitude) * (1.0 - dimmed(@extinction * air))
-  nanolamberts / (34.08 * dimmed(@sky_brightness - 22.5))
+  magnitude = 3.84 + 0.026 * phase + 4e-9 * phase.powi(4) + @extinction * airmass(height)
+  dimmed(magnitude) / (34.08 * dimmed(@sky_brightness - 22.5))
+}
+
+// Bounds `quality` from above for any target in one sky, with no logarithms or powers.
+pub type QualityCeiling { weather: F64, glare: F64 }
+
+pub fn Filter.quality_ceiling(self, now: Sky, conditions: Conditions) -> QualityCeiling {
+  QualityCeiling {
+    weather: weather_efficiency(conditions) * (1.0 + 1e-9),  // The margin covers rounding.
+    // Against the dark sky, scattered light is weakest at one airmass.
+    glare: @moon_brightness(now) * (1.0 - dimmed(@extinction)),
+  }
+}
+
+// `airmass_ratio` is the target's least airmass over its present one. Quality falls at least as
+// fast as its power 2.2.
+pub fn QualityCeiling.at(self, airmass_ratio: F64, moon_cosine: F64) -> F64 {
+  @weather * airmass_ratio * airmass_ratio / (1.0 + @glare * by_air(moon_cosine))
 }
 
 // Returns the fraction of light that's left after it's dimmed by this many magnitudes.

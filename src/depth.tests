@@ -65,3 +65,25 @@ test "moonlight costs more when it's fuller, nearer, or seen through a bluer fil
 test "a moon that has set costs nothing" {
   expect one_exposure(blue(), 0.0, sky_with_moon(91.0, 180.0), fair).is_near(24.5, 1e-9)
 }
+
+test "quality is 1 for a target at its highest in a dark sky, however low that is" {
+  expect blue()
+    .quality(Direction.of_degrees(0.0, each(0.0, 55.0)), moonless(), fair)
+    .is_near(1.0, 1e-9)
+}
+
+test "quality never passes its ceiling" (
+  ra: i8,
+  dec: i8,
+  moon: i8,
+  elongation: u8,
+  extinction: Extinction,
+) {
+  target = Direction.of_degrees(F64(ra) * 0.7, F64(dec) * 0.7)
+  now = sky_with_moon(F64(moon), F64(elongation))
+  filter = Filter { ..blue(), extinction }
+  hazy = Conditions { ..fair, cloud_loss: 0.1, blur: 0.7 }
+  ratio = least_airmass(target, now.zenith) / airmass(target.dot(now.zenith))
+  expect filter.quality(target, now, hazy)
+    <= filter.quality_ceiling(now, hazy).at(ratio, target.dot(now.moon))
+}

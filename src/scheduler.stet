@@ -1,7 +1,8 @@
 // Chooses each exposure: of all the fields and filters that the telescope may take, the one that a
 // strategy's weights score highest.
+import hint
 import ./coverage { Coverage, FieldRecord }
-import ./depth { ExposureSeconds }
+import ./depth { ExposureSeconds, QualityCeiling }
 import ./direction { Direction }
 import ./sky { Second, Sky }
 import ./survey { Survey, Weights }
@@ -32,22 +33,102 @@ pub data Pick {
 
 pub fn Pick.seconds(self) -> Int { @move_seconds + @change_seconds + @exposure_seconds }
 
+// What the weights multiply.
+data Merits {
+  quality: F64,
+  shallowness: F64,
+  urgency: F64,
+  completes_pair: Bool,
+  hours_behind: F64,
+  move_seconds: F64,
+  change_seconds: F64,
+}
+
+fn score(weights: Weights, merits: Merits) -> F64 {
+  weights.depth * merits.quality
+    + weights.evenness * merits.shallowness
+    + weights.revisit * merits.urgency
+    + weights.pair * F64(Int(merits.completes_pair))
+    + weights.filter_share * merits.hours_behind
+    - weights.move / 60.0 * merits.move_seconds
+    - weights.filter_change / 60.0 * merits.change_seconds
+}
+
+// The part of a choice that depends only on the filter.
+data FilterOutlook {
+  ceiling: QualityCeiling,
+  average_depth: F64,  // A field's effective seconds.
+  exposure_seconds: F64,
+  hours_behind: F64,
+  change_seconds: F64,
+}
+
 // Returns none if no field can be taken now. A tie goes to the first field, and then the first
 // filter.
+//
+// A season has millions of choices, so each candidate is first scored by cheap merits that are no
+// worse than its real ones, and most go no further.
 pub fn Scheduler.choose(self, now: Situation, coverage: Coverage) -> Pick? {
   claim if result is some(pick) { @allows(pick, now) }
 
+  outlooks = List.filled_by(@survey.filters.size, filter => @outlook(filter, now, coverage))
+  too_low = @survey.telescope.min_altitude.to_radians().sin() - 1e-9
   var best: Pick? = none, best_score = -F64.infinity()
-  for field in 0..@targets.size {
-    for filter in 0..@survey.filters.size {
-      pick = @priced(field, filter, now)
-      if not @allows(pick, now) { continue }
-      score = @score(pick, now, coverage)
-      if score > best_score { (best, best_score) = (pick, score) }
+  for field, target in @targets {
+    height = target.dot(now.sky.zenith)
+    if height < too_low { continue }
+
+    record = coverage.fields[field]
+    airmass_ratio = depth.least_airmass(target, now.sky.zenith) / depth.airmass(height)
+    urgency = @urgency(record, coverage.night)
+    move_seconds = @survey.telescope.least_move_seconds(now.pointing, target)
+
+    // A pair has to be due already, or a needless filter change would be a way to wait for it.
+    is_pair_due = record.tonight.is_due(now.sky.time)
+    for filter, outlook in outlooks {
+      hoped = Merits {
+        quality: outlook.ceiling.at(airmass_ratio, target.dot(now.sky.moon)),
+        shallowness: outlook.shallowness(record.effective_seconds[filter]),
+        urgency,
+        completes_pair: is_pair_due,
+        hours_behind: outlook.hours_behind,
+        move_seconds,
+        change_seconds: outlook.change_seconds,
+      }
+
+      if score(@weights, hoped) <= best_score { continue }
+
+      (pick, real_score) = @assess(field, filter, hoped, now, record) else continue
+      if real_score > best_score { (best, best_score) = (pick, real_score) }
     }
   }
 
   best
+}
+
+// Returns a candidate's pick and its real score, or none if the telescope may not take it.
+fn Scheduler.assess(
+  self,
+  field: Size,
+  filter: Size,
+  hoped: Merits,
+  now: Situation,
+  record: FieldRecord,
+) -> (Pick, F64)? {
+  // If this were inlined, its trigonometry would be hoisted, and then done for every field.
+  hint.no_inline()
+
+  pick = @priced(field, filter, now)
+  if not @allows(pick, now) { return none }
+  start = now.sky.time + pick.move_seconds + pick.change_seconds
+  merits = Merits {
+    ..hoped,
+    quality: @survey.filters[filter].quality(@targets[field], now.sky, now.conditions),
+    completes_pair: hoped.completes_pair and record.tonight.is_due(start),
+    move_seconds: F64(pick.move_seconds),
+  }
+
+  (pick, score(@weights, merits))
 }
 
 pub fn Scheduler.allows(self, pick: Pick, now: Situation) -> Bool {
@@ -65,35 +146,19 @@ fn Scheduler.priced(self, field: Size, filter: Size, now: Situation) -> Pick {
   }
 }
 
-fn Scheduler.score(self, pick: Pick, now: Situation, coverage: Coverage) -> F64 {
-  record = coverage.fields[pick.field]
-  start = now.sky.time + pick.move_seconds + pick.change_seconds
-
-  // The pair has to be due already, or a needless filter change would be a way to wait for it.
-  completes_pair = record.tonight.is_due(now.sky.time) and record.tonight.is_due(start)
-  @weights.depth * @quality(pick, now)
-    + @weights.evenness * @shallowness(record, pick.filter, coverage)
-    + @weights.revisit * @urgency(record, coverage.night)
-    + @weights.pair * F64(Int(completes_pair))
-    + @weights.filter_share * @hours_behind(pick.filter, coverage)
-    - @weights.move * F64(pick.move_seconds) / 60.0
-    - @weights.filter_change * F64(pick.change_seconds) / 60.0
-}
-
-// Compares an exposure now with one of the same field at its highest, in a dark and ordinary sky. A
-// field that never gets high can then compete with one that passes overhead.
-fn Scheduler.quality(self, pick: Pick, now: Situation) -> F64 {
-  target = @targets[pick.field]
-  filter = @survey.filters[pick.filter]
-  best_airmass = depth.airmass(sky.highest_sine(target, now.sky.zenith))
-  filter.efficiency(target, now.sky, now.conditions) / filter.dark_efficiency(best_airmass)
+fn Scheduler.outlook(self, filter: Size, now: Situation, coverage: Coverage) -> FilterOutlook {
+  FilterOutlook {
+    ceiling: @survey.filters[filter].quality_ceiling(now.sky, now.conditions),
+    average_depth: coverage.filters[filter].effective_seconds / F64(coverage.fields.size),
+    exposure_seconds: F64(@survey.filters[filter].exposure_seconds),
+    hours_behind: @hours_behind(filter, coverage),
+    change_seconds: F64(@survey.telescope.change_seconds(now.filter, filter)),
+  }
 }
 
 // Runs from -1, for a field that's far deeper in this filter than the average, to 1.
-fn Scheduler.shallowness(self, record: FieldRecord, filter: Size, coverage: Coverage) -> F64 {
-  average = coverage.filters[filter].effective_seconds / F64(coverage.fields.size)
-  own = record.effective_seconds[filter]
-  (average - own) / (average + own + F64(@survey.filters[filter].exposure_seconds))
+fn FilterOutlook.shallowness(self, own_depth: F64) -> F64 {
+  (@average_depth - own_depth) / (@average_depth + own_depth + @exposure_seconds)
 }
 
 fn Scheduler.urgency(self, record: FieldRecord, night: Int) -> F64 {

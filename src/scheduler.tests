@@ -1,5 +1,6 @@
+import random
 import ./coverage { Exposure }
-import ./fixtures { small_survey }
+import ./fixtures { scattered_fields, small_survey }
 
 fn on_equator(degrees: F64) -> Direction { Direction.of_degrees(degrees, 0.0) }
 
@@ -105,4 +106,88 @@ test "no weight can buy a field that's too low or too near the moon" {
 test "an exposure has to end by the deadline" {
   expect pick_for(Weights {}, Situation { ..midnight(), deadline: 10_309 })?.field == 1
   expect pick_for(Weights {}, Situation { ..midnight(), deadline: 10_308 }) is none
+}
+
+// Scores every candidate in full, as README.md describes it.
+fn plain_choice(scheduler: Scheduler, now: Situation, coverage: Coverage) -> Pick? {
+  Scheduler { survey, weights, targets } = scheduler
+  var best: Pick? = none, best_score = -F64.infinity()
+  for field, target in targets {
+    record = coverage.fields[field]
+    for index, filter in survey.filters {
+      move = survey.telescope.move_seconds(now.pointing, target)
+      change = if index == now.filter { 0 } else { survey.telescope.filter_change_seconds }
+      seconds = move + change + filter.exposure_seconds
+      if now.sky.time + seconds > now.deadline { continue }
+      if not survey.telescope.may_follow(target, now.sky, seconds) { continue }
+
+      own = record.effective_seconds[index]
+      average = coverage.fields.sum(other => other.effective_seconds[index]) / F64(targets.size)
+      waited = record.nights.last().map(last => coverage.night - last) else 1_000_000
+      is_due =
+        record.tonight.is_due(now.sky.time) and record.tonight.is_due(now.sky.time + move + change)
+      fair_share = F64(coverage.filters.sum(used => used.exposing_seconds)) * filter.share
+        / survey.filters.sum(other => F64(other.share))
+      total = weights.depth * filter.quality(target, now.sky, now.conditions)
+        + weights.evenness * (average - own) / (average + own + F64(filter.exposure_seconds))
+        + weights.revisit * min(F64(waited) / F64(survey.revisit_nights), 2.0)
+        + (if is_due { F64(weights.pair) } else { 0.0 })
+        + weights.filter_share * (fair_share - F64(coverage.filters[index].exposing_seconds))
+          / 3600.0
+        - weights.move * F64(move) / 60.0
+        - weights.filter_change * F64(change) / 60.0
+
+      // The two versions round differently, so a tie has some width.
+      if total > best_score + 1e-12 {
+        best_score = total
+        best = Pick {
+          field,
+          filter: index,
+          move_seconds: move,
+          change_seconds: change,
+          exposure_seconds: filter.exposure_seconds,
+        }
+      }
+    }
+  }
+
+  best
+}
+
+fn draw_weight(edit rng: random.Rng) -> F64 {
+  if rng.chance(0.3) { 0.0 } else { 3.0 * rng.float() }
+}
+
+test "skipping hopeless candidates never changes the choice" (seed: Int) {
+  var rng = random.new(seed), survey = small_survey()
+  survey.site.latitude = 160.0 * rng.float() - 80.0
+  survey.filters[1].share = 0.5 + rng.float()
+  targets = scattered_fields(60).map(field => Direction.of_degrees(field.ra, field.dec))
+  weights = Weights {
+    depth: draw_weight(edit rng),
+    evenness: draw_weight(edit rng),
+    revisit: draw_weight(edit rng),
+    pair: draw_weight(edit rng),
+    filter_share: draw_weight(edit rng),
+    move: draw_weight(edit rng),
+    filter_change: draw_weight(edit rng),
+  }
+
+  scheduler = Scheduler { survey, weights, targets }
+  var coverage = Coverage(targets.size, 2, survey.pair_window), time = rng.below(2_000_000_000)
+  for step in 0..80 {
+    if step % 10 == 0 { coverage.begin_night(step / 10) }
+    time += 300 + rng.below(300)
+    now = Situation {
+      sky: survey.site.sky_at(time),
+      conditions: Conditions { is_closed: false, cloud_loss: rng.float(), blur: 0.5 + rng.float() },
+      pointing: targets[rng.below(targets.size)],
+      filter: rng.below(2),
+      deadline: time + 200 + rng.below(2000),
+    }
+
+    choice = scheduler.choose(now, coverage)
+    expect choice == plain_choice(scheduler, now, coverage)
+    if choice is some(pick) { coverage.expose(pick.field, time, pick.filter) }
+  }
 }

@@ -54,6 +54,12 @@ pub fn Telescope.move_seconds(self, from: Direction, to: Direction) -> Int {
   @settle_seconds + slew
 }
 
+// Bounds `move_seconds` from below, by the chord in place of the arc.
+pub fn Telescope.least_move_seconds(self, from: Direction, to: Direction) -> F64 {
+  chord = max(2.0 - 2.0 * from.dot(to), 0.0).sqrt()
+  F64(@settle_seconds) + max(chord.to_degrees() - 1e-4, 0.0) / @slew_degrees_per_second
+}
+
 pub fn Telescope.change_seconds(self, from_filter: Size, to_filter: Size) -> Seconds {
   if from_filter == to_filter { 0 } else { @filter_change_seconds }
 }

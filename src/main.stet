@@ -1,4 +1,4 @@
-// skysim SURVEY FIELDS
+// skysim SURVEY FIELDS [--out FOLDER]
 //
 // Reads a survey, plays its season once for each strategy, and prints the comparison.
 import cli
@@ -6,8 +6,9 @@ import cores
 import io
 import system
 import ./report
-import ./season
-import ./survey { BadInput, Nights }
+import ./season { Night, Outcome }
+import ./survey { BadInput, Field, Nights, Strategy, Survey }
+import ./tables
 
 // Plays a sky survey's nights under each of its strategies, and compares them by image depth, gaps
 // between visits and same-night pairs.
@@ -16,9 +17,12 @@ data Options {
   fields: cli.File,  // the sky fields, in CSV with the columns name, ra and dec
   nights: Nights?,   // play this many nights instead of the survey's own number
   seed: Int?,        // use this weather seed instead of the survey's own
+  out: cli.File?,    // write CSV tables of the exposures, fields and seconds to this folder
 }
 
-Options is cli.Cli { survey as "SURVEY", fields as "FIELDS" }
+Options is cli.Cli {
+  survey as "SURVEY", fields as "FIELDS", out as "--out FOLDER"
+}
 
 // The ways that a run can fail. Each one holds the message for the user.
 type Failure = bad_input(Text) | write_failed(Text)
@@ -28,14 +32,65 @@ fn read_input<T: Owned>(file: cli.File, parse: fn(Str) -> T fails BadInput) -> T
   parse(text) catch e { fail Failure.bad_input("{file.text()}: {e.message}") }
 }
 
+const time_file = "time.csv"
+
+fn exposures_file(strategy: Strategy) -> Text { "{strategy.name}-exposures.csv" }
+
+fn fields_file(strategy: Strategy) -> Text { "{strategy.name}-fields.csv" }
+
+fn refuse_to_overwrite(input: cli.File, folder: Path, plan: Survey) {
+  var names: List<Text> = [time_file]
+  for strategy in plan.strategies {
+    names.extend([exposures_file(strategy), fields_file(strategy)])
+  }
+
+  for name in names {
+    if io.is_same_file(input.path(), "{folder}/{name}") {
+      fail Failure.bad_input("{input.text()}: --out would overwrite this input")
+    }
+  }
+}
+
+// Exposures are written as they're taken, since a season can have millions.
+fn play_into(folder: Path, plan: Survey, fields: [Field], nights: [Night]) -> List<Outcome> {
+  io.make_folders(folder)
+  outcomes = cores.map(plan.strategies, strategy => {
+    var played: Outcome? = none
+    io.save_with("{folder}/{exposures_file(strategy)}", add => {
+      add(tables.exposures_header)
+      played = season.play(plan, fields, nights, strategy, (date, entry) => {
+        add(tables.exposure_row(plan, fields, date, entry))
+      })
+    })
+
+    outcome = played else panic("the save succeeded, so the season was played")
+    io.save("{folder}/{fields_file(strategy)}", tables.by_field(plan, fields, outcome))
+    outcome
+  })
+
+  io.save("{folder}/{time_file}", tables.seconds_by_strategy(nights, outcomes))
+  outcomes
+}
+
 fn run(options: Options) {
   plan = read_input(options.survey, text => survey.read_survey(text, options.nights, options.seed))
   fields = read_input(options.fields, text => survey.read_fields(text))
   nights = season.calendar(plan)
-  outcomes = cores.map(
-    plan.strategies,
-    strategy => season.play(plan, fields, nights, strategy, (_, _) => {}),
-  )
+  outcomes = if options.out is some(out) {
+    {
+      refuse_to_overwrite(options.survey, out.path(), plan)
+      refuse_to_overwrite(options.fields, out.path(), plan)
+      play_into(out.path(), plan, fields, nights)
+    } catch io.Error(e) {
+      fail Failure.write_failed(e.unquoted())
+    }
+  } else {
+    cores.map(
+      plan.strategies,
+      strategy => season.play(plan, fields, nights, strategy, (_, _) => {}),
+    )
+  }
+
   io.with_stdout(add => add(report.render(plan, fields, nights, outcomes))) catch e {
     fail Failure.write_failed("the report is incomplete: {e.unquoted()}")
   }

@@ -1,5 +1,6 @@
 // These tests run the real main on a simulated machine.
-import server/scenarios { CommandResult, run_command, start_command, write_file }
+import csv
+import server/scenarios { CommandResult, read_file, run_command, start_command, write_file }
 
 const example: Str = embed "../example/survey.json"
 const three_fields = "name,ra,dec\nCDFS,53.1,-28.1\nCOSMOS,150.1,2.2\nPolaris,38,89.3\n"
@@ -83,5 +84,54 @@ test "a reader that goes away ends the tool with 141" with scenarios {
     process = start_command("survey fields --nights 1")
     process.close_output()
     expect process.wait_for_exit(1m) == 141
+  })
+}
+
+// Returns a written table's rows, without its header.
+fn table_rows(path: Str) -> List<List<Text>> {
+  rows = csv.rows(read_file(path) else panic("the table wasn't written"), ',')
+  copy rows[1..]
+}
+
+fn number(cell: Str) -> Int { cell.to_int() else panic("the cell isn't a number") }
+
+test "--out writes tables that agree with each other, and prints the same report" with scenarios {
+  with_tool(() => {
+    expect run_command("survey fields --nights 3 --out new/run")
+      == run_command("survey fields --nights 3")
+    times = table_rows("new/run/time.csv")
+    expect times.map(row => row[0]) == ["deep", "cadence", "pairs", "balanced"]
+    for spent in times {
+      exposures = table_rows("new/run/{spent[0]}-exposures.csv")
+      expect number(spent[1]) == spent[2..].sum(cell => number(cell))
+      expect number(spent[2]) == exposures.sum(row => number(row[5]))
+      expect number(spent[3]) + number(spent[4]) == exposures.sum(row => number(row[4]))
+
+      fields = table_rows("new/run/{spent[0]}-fields.csv")
+      expect fields[2].join(",") == "Polaris,38,89.3,0,0,,,0,,,,"
+      for field in fields[..2] {
+        own = exposures.filter(row => row[2] == field[0])
+        expect number(field[3]) == own.size > 0
+        expect number(field[4]) == Set.of(own.map(row => row[0])).size
+        expect number(field[7]) == own.count(row => row[11] != "")
+      }
+    }
+  })
+}
+
+test "--out never overwrites an input" with scenarios {
+  with_tool(() => {
+    name = each("time.csv", "deep-fields.csv", "pairs-exposures.csv")
+    write_file(name, three_fields)
+    expect run_command("survey {name} --nights 1 --out .")
+      == refusal("{name}: --out would overwrite this input")
+    expect read_file(name) == three_fields
+  })
+}
+
+test "a folder that can't be made is a failure to write" with scenarios {
+  with_tool(() => {
+    result = run_command("survey fields --nights 1 --out fields")
+    expect (result.exit_code, result.stdout) == (3, "")
   })
 }

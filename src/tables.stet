@@ -1,0 +1,80 @@
+// The CSV files that hold the detail behind the report.
+import csv
+import time
+import ./night { Entry }
+import ./report
+import ./season { Night, Outcome }
+import ./sky { Second }
+import ./survey { Field, Survey }
+import ./timesheet { Activity }
+
+pub const exposures_header = "night,start,field,filter,overhead_seconds,exposure_seconds,altitude,"
+  + "moon_distance,cloud_loss,zenith_seeing,depth,pairs_with\n"
+
+pub fn exposure_row(survey: Survey, fields: [Field], date: time.Date, entry: Entry) -> Text {
+  exposure = entry.exposure
+  filter = survey.filters[exposure.filter]
+  row([
+    "{date}",
+    timestamp(exposure.start),
+    fields[exposure.field].name,
+    filter.name,
+    "{exposure.start - exposure.picked_at}",
+    "{exposure.end - exposure.start}",
+    entry.altitude.to_fixed(2),
+    entry.moon_distance.to_fixed(2),
+    entry.conditions.cloud_loss.to_fixed(2),
+    (entry.conditions.blur * survey.weather.median_seeing).to_fixed(2),
+    magnitude(filter.stacked_depth(exposure.effective_seconds)),
+    entry.partner.map(start => timestamp(start)) else "",
+  ])
+}
+
+pub fn by_field(survey: Survey, fields: [Field], outcome: Outcome) -> Text {
+  header: List<Text> = [
+    "field", "ra", "dec", "exposures", "nights", "median_gap", "longest_gap", "pairs",
+  ]
+  var text = row(header + survey.filters.map(filter => "depth_{filter.name}"))
+  for at, field in fields {
+    record = outcome.coverage.fields[at]
+    gaps = record.gaps().sorted()
+    var cells: List<Text> = [
+      field.name,
+      "{field.ra}",
+      "{field.dec}",
+      "{record.exposures}",
+      "{record.nights.size}",
+      report.percentile(gaps, 50).map(gap => "{gap}") else "",
+      gaps.last().map(gap => "{gap}") else "",
+      "{record.pairs}",
+    ]
+    for index, filter in survey.filters {
+      cells.push(magnitude(filter.stacked_depth(record.effective_seconds[index])))
+    }
+
+    text.add(row(cells))
+  }
+
+  text
+}
+
+pub fn seconds_by_strategy(nights: [Night], outcomes: [Outcome]) -> Text {
+  dark = nights.sum(night => night.seconds())
+  var text = "strategy,dark,{Activity.all.map(activity => activity.name).join(",")}\n"
+  for outcome in outcomes {
+    seconds = Activity.all.map(activity => "{outcome.tally.of(activity)}")
+    text.add("{outcome.strategy},{dark},{seconds.join(",")}\n")
+  }
+
+  text
+}
+
+fn row(cells: [Text]) -> Text {
+  var writer = csv.Writer.for_programs(',', line_ending: :lf)
+  writer.write_row(cells)
+  writer.take_text()
+}
+
+fn timestamp(second: Second) -> Text { "{Moment.from_seconds(second)}" }
+
+fn magnitude(depth: F64?) -> Text { depth.map(value => value.to_fixed(3)) else "" }

@@ -31,7 +31,6 @@
   "strategies": [
     { "name": "deep", "weights": { "depth": 4, "evenness": 4, "filter_share": 0.02, "move": 2, "filter_change": 0.3 } },
     { "name": "cadence", "weights": { "depth": 0.2, "revisit": 2, "filter_share": 0.2, "move": 1, "filter_change": 0.3 } },
-    { "name": "pairs", "weights": { "depth": 0.2, "revisit": 2, "pair": 6, "filter_share": 0.2, "move": 1, "filter_change": 0.3 } },
     { "name": "balanced", "weights": { "depth": 3, "evenness": 2, "revisit": 1, "pair": 3, "filter_share": 0.03, "move": 2, "filter_change": 0.3 } }
   ]
 }

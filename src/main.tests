@@ -25,7 +25,7 @@ test "the report has a column for each strategy" with scenarios {
     lines = result.stdout.lines()
     expect lines[0].starts_with("3 nights from 2027-01-01")
     expect lines[1] == "3 fields, with 1 always too low and left out of the percentiles"
-    expect lines[3].words().list() == ["deep", "cadence", "pairs", "balanced"]
+    expect lines[3].words().list() == ["deep", "cadence", "balanced"]
   })
 }
 
@@ -100,7 +100,7 @@ test "--out writes tables that agree with each other, and prints the same report
     expect run_command("survey fields --nights 3 --out new/run")
       == run_command("survey fields --nights 3")
     times = table_rows("new/run/time.csv")
-    expect times.map(row => row[0]) == ["deep", "cadence", "pairs", "balanced"]
+    expect times.map(row => row[0]) == ["deep", "cadence", "balanced"]
     for spent in times {
       exposures = table_rows("new/run/{spent[0]}-exposures.csv")
       expect number(spent[1]) == spent[2..].sum(cell => number(cell))
@@ -121,7 +121,7 @@ test "--out writes tables that agree with each other, and prints the same report
 
 test "--out never overwrites an input" with scenarios {
   with_tool(() => {
-    name = each("time.csv", "deep-fields.csv", "pairs-exposures.csv")
+    name = each("time.csv", "deep-fields.csv", "cadence-exposures.csv")
     write_file(name, three_fields)
     expect run_command("survey {name} --nights 1 --out .")
       == refusal("{name}: --out would overwrite this input")

@@ -21,7 +21,7 @@ test "the example is read, and options replace its nights and seed" {
 test "a mistake in the survey is named" {
   expect problem_with("-30.24", "-91") == `"site.latitude": must be from -90 to 90 degrees`
   expect problem_with(`"evenness": 4`, `"eveness": 4`).contains("eveness")
-  expect problem_with(`"pair": 6`, `"pair": -6`).contains("must be from 0 to 1000000")
+  expect problem_with(`"pair": 3`, `"pair": -3`).contains("must be from 0 to 1000000")
   expect problem_with("0.08, 0.08,", "0.08,").contains("one for each month")
   expect problem_with("1200", "3601").contains("can't be more than max_gap_seconds")
   expect problem_with(`"exposure_seconds": 90`, `"exposure_seconds": 0`).contains("at least 1")

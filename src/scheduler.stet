@@ -1,6 +1,5 @@
 // Chooses each exposure: of all the fields and filters that the telescope may take, the one that a
 // strategy's weights score highest.
-import hint
 import ./coverage { Coverage, FieldRecord }
 import ./depth { ExposureSeconds, QualityCeiling }
 import ./direction { Direction }
@@ -63,11 +62,34 @@ data FilterOutlook {
   change_seconds: F64,
 }
 
+// The part that depends only on the field.
+data FieldOutlook {
+  airmass_ratio: F64,
+  moon_cosine: F64,
+  depths: [F64],
+  urgency: F64,
+  is_pair_due: Bool,
+  least_move_seconds: F64,
+}
+
+// Returns merits that are cheap to work out, and no worse than a candidate's real ones.
+inline fn FieldOutlook.hoped(self, filter: Size, outlook: FilterOutlook) -> Merits {
+  Merits {
+    quality: outlook.ceiling.at(@airmass_ratio, @moon_cosine),
+    shallowness: outlook.shallowness(@depths[filter]),
+    urgency: @urgency,
+    completes_pair: @is_pair_due,
+    hours_behind: outlook.hours_behind,
+    move_seconds: @least_move_seconds,
+    change_seconds: outlook.change_seconds,
+  }
+}
+
 // Returns none if no field can be taken now. A tie goes to the first field, and then the first
 // filter.
 //
-// A season has millions of choices, so each candidate is first scored by cheap merits that are no
-// worse than its real ones, and most go no further.
+// A season has millions of choices, so each candidate is first scored by its hoped merits, and most
+// go no further.
 pub fn Scheduler.choose(self, now: Situation, coverage: Coverage) -> Pick? {
   claim if result is some(pick) { @allows(pick, now) }
 
@@ -79,23 +101,26 @@ pub fn Scheduler.choose(self, now: Situation, coverage: Coverage) -> Pick? {
     if height < too_low { continue }
 
     record = coverage.fields[field]
-    airmass_ratio = depth.least_airmass(target, now.sky.zenith) / depth.airmass(height)
-    urgency = @urgency(record, coverage.night)
-    move_seconds = @survey.telescope.least_move_seconds(now.pointing, target)
+    prospect = FieldOutlook {
+      airmass_ratio: depth.least_airmass(target, now.sky.zenith) / depth.airmass(height),
+      moon_cosine: target.dot(now.sky.moon),
+      depths: record.effective_seconds,
+      urgency: @urgency(record, coverage.night),
+      // A pair has to be due already, or a needless filter change would be a way to wait for it.
+      is_pair_due: record.tonight.is_due(now.sky.time),
+      least_move_seconds: @survey.telescope.least_move_seconds(now.pointing, target),
+    }
 
-    // A pair has to be due already, or a needless filter change would be a way to wait for it.
-    is_pair_due = record.tonight.is_due(now.sky.time)
+    // Don't merge these loops. The compiler hoists the trigonometry of `assess` out of the second,
+    // so it would then be done for every field.
+    var has_hope = false
     for filter, outlook in outlooks {
-      hoped = Merits {
-        quality: outlook.ceiling.at(airmass_ratio, target.dot(now.sky.moon)),
-        shallowness: outlook.shallowness(record.effective_seconds[filter]),
-        urgency,
-        completes_pair: is_pair_due,
-        hours_behind: outlook.hours_behind,
-        move_seconds,
-        change_seconds: outlook.change_seconds,
-      }
+      if score(@weights, prospect.hoped(filter, outlook)) > best_score { has_hope = true }
+    }
 
+    if not has_hope { continue }
+    for filter, outlook in outlooks {
+      hoped = prospect.hoped(filter, outlook)
       if score(@weights, hoped) <= best_score { continue }
 
       (pick, real_score) = @assess(field, filter, hoped, now, record) else continue
@@ -115,9 +140,6 @@ fn Scheduler.assess(
   now: Situation,
   record: FieldRecord,
 ) -> (Pick, F64)? {
-  // If this were inlined, its trigonometry would be hoisted, and then done for every field.
-  hint.no_inline()
-
   pick = @priced(field, filter, now)
   if not @allows(pick, now) { return none }
   start = now.sky.time + pick.move_seconds + pick.change_seconds

@@ -17,3 +17,30 @@
    in daylight or with the dome closed.
 5. The comparison is fair: every strategy gets the same nights and the same weather, and the same
    input gives the same report.
+
+## Other rules
+- A night is the darkness between one local mean noon and the next, and has the first noon's date.
+  That holds in a polar winter too, so no pair spans a noon.
+- Altitudes leave out refraction. Positions are meant for dates within a century or two of 2000, where
+  the moon's is good to about 0.1 degrees. A season has to end before the year 9999.
+- The moon's limit allows for the moon moving a degree an hour, so it's a little wider than was asked.
+- Cloud and seeing are the same all over the sky, are independent, and change every five minutes.
+- The scheduler knows when the dome will close, and starts nothing that closing or dawn would cut
+  short. The seconds left over are idle. It knows nothing else of the weather to come.
+- With no field to take, the telescope is idle for a minute and then looks again. It's never idle by
+  choice, however low the best score is.
+- A tie goes to the field that's listed first, and then to the filter that's listed first.
+- The telescope starts at the zenith with the first filter. Between exposures, and through the day,
+  it stands still, and its next move starts from there.
+- A slew follows a great circle at constant speed, and is rounded up to a second. Every exposure pays
+  for settling, even on the same field, so a camera's readout belongs in `settle_seconds`.
+- An exposure's depth, and its altitude, moon distance and weather in the table, are those at its
+  middle. Noise comes only from the sky, and moonlight is equally bright in every filter.
+- An exposure pairs with the earliest unpaired one that fits, and pairs are never rearranged.
+- Gaps are pooled over all fields, and include the months when a field is up only by day. The waits
+  before a field's first visit and after its last aren't gaps.
+- Percentiles are by nearest rank. Those of depth and of nights seen count a field that was never
+  exposed as the worst, but leave out one that never gets above the limit. With no value, the report
+  has `-` and a table has an empty cell.
+- An unknown name in the survey is an error, but extra columns in the fields are ignored.
+- `--out` replaces tables of the same names, one at a time, and refuses to replace an input.

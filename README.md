@@ -22,7 +22,7 @@ its rows:
     Same-night pairs
       completed                      28,245    1,045   124,317
 
-Ten years of 30-second exposures, over 2,600 fields in six filters, take about five minutes.
+Ten years of 30-second exposures, over 2,600 fields in six filters, take about six minutes.
 
 `--out` also writes each strategy's seconds to `time.csv`, each field's depths, gaps and pairs to
 `STRATEGY-fields.csv`, and every exposure to `STRATEGY-exposures.csv`. The exit code is 2 for bad

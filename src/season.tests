@@ -1,11 +1,12 @@
-// These tests audit whole seasons from their exposures alone.
+// These tests audit whole seasons from their exposures, and compare them with a plain version.
 import ./fixtures { balanced, scattered_fields, small_survey }
+import ./numbers { Fraction }
 import ./pairs { PairWindow }
+import ./plain_season { Played }
 import ./sky { Site }
 import ./survey { Weights }
 import ./telescope { Telescope }
-
-data Played { outcome: Outcome, entries: List<(time.Date, Entry)> }
+import ./weather { Climate, Monthly }
 
 fn played(survey: Survey, fields: [Field], weights: Weights) -> Played {
   var entries = List<(time.Date, Entry)>()
@@ -83,12 +84,45 @@ fn expect_sound_pairs(window: PairWindow, season: Played) {
   expect season.outcome.coverage.fields.sum(field => field.pairs) == pairs
 }
 
+// Works out each field's and each filter's totals again from the exposures.
+fn expect_totals(survey: Survey, season: Played) {
+  coverage = season.outcome.coverage
+  for field, record in coverage.fields {
+    own = season.entries.filter(((_, entry)) => entry.exposure.field == field)
+    paired = own.filter(((_, entry)) => entry.partner is not none)
+    expect (record.exposures, record.pairs) == (own.size, paired.size)
+    expect record.nights.map(number => survey.date_of(number))
+      == Set.of(own.map(((date, _)) => date)).keys()
+    expect record.paired_nights == Set.of(paired.map(((date, _)) => date)).size
+    for filter in 0..survey.filters.size {
+      stack = own.map(((_, entry)) => entry.exposure).filter(exposure => exposure.filter == filter)
+      expect record.effective_seconds[filter] == stack.sum(exposure => exposure.effective_seconds)
+    }
+  }
+
+  exposures = season.entries.map(((_, entry)) => entry.exposure)
+  for filter, record in coverage.filters {
+    own = exposures.filter(exposure => exposure.filter == filter)
+    expect record.exposing_seconds == own.size * survey.filters[filter].exposure_seconds
+    expect record.effective_seconds == own.sum(exposure => exposure.effective_seconds)
+  }
+}
+
+fn expect_plain(survey: Survey, fields: [Field], weights: Weights, season: Played) {
+  plain = plain_season.play(survey, fields, weights)
+  expect season.entries.size == plain.entries.size
+  for at, entry in season.entries { expect entry == plain.entries[at] }
+  expect season.outcome.tally == plain.outcome.tally
+}
+
 fn audit(survey: Survey, weights: Weights) -> Played {
   fields = scattered_fields(30)
   season = played(survey, fields, weights)
   expect_within_limits(survey, fields, season)
   expect_counted_once(survey, season)
   expect_sound_pairs(survey.pair_window, season)
+  expect_totals(survey, season)
+  expect_plain(survey, fields, weights, season)
   season
 }
 
@@ -107,6 +141,11 @@ table Place  | site: Site {
   north_pole | Site { latitude: 90.0, longitude: -180.0 }
 }
 
+// Every month has its own fraction, and neighbors are far apart.
+fn seasonal_closings() -> Monthly {
+  [0.25, 0.55, 0.05, 0.35, 0.1, 0.45, 0.15, 0.5, 0.0, 0.4, 0.2, 0.6]
+}
+
 type Level = Int where 0 <= it <= 3
 
 test "any site, date, telescope and weights keep the rules" (
@@ -122,6 +161,7 @@ test "any site, date, telescope and weights keep the rules" (
     nights: 2,
     seed,
     site: place.site,
+    weather: Climate { ..fixtures.climate(), closed_fraction: seasonal_closings() },
     night_sun_altitude: -6.0 * F64(levels[0]),
     pair_window: PairWindow { min_gap_seconds: 600 * levels[1], max_gap_seconds: 1800 },
     telescope: Telescope {
@@ -171,4 +211,20 @@ test "strategies share their weather, and a season repeats exactly" {
   expect first.entries != other.entries
   expect first.outcome.tally.closed == other.outcome.tally.closed
   expect first.entries == played(small_survey(), fields, balanced).entries
+}
+
+test "a night is closed as often as the month of its evening says" {
+  month = each(1..=12)
+  closed_fraction = List.filled_by(12, at => Fraction(if at + 1 == month { 1.0 } else { 0.0 }))
+  last_day = time.Date { year: 2027, month, day: 1 }.plus_days(-1) else panic("the date exists")
+  survey = Survey {
+    ..small_survey(),
+    first_night: last_day,
+    nights: 2,
+    weather: Climate { ..fixtures.climate(), closed_fraction },
+  }
+
+  season = played(survey, scattered_fields(30), balanced)
+  expect season.outcome.tally.closed == calendar(survey)[1].seconds()
+  expect Set.of(season.entries.map(((date, _)) => date)).keys() == [last_day]
 }

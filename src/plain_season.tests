@@ -1,0 +1,96 @@
+// A slow, plain version of a season, written from README.md and NOTES.md. It must stay apart from
+// night.stet and season.stet, which it checks. It shares the parts that they put together, such as
+// the sky, the weather and the scheduler's choice, and each of those has tests of its own.
+import time
+import ./coverage { Coverage, Exposure }
+import ./darkness
+import ./direction { Direction }
+import ./night { Entry }
+import ./scheduler { Scheduler, Situation }
+import ./season { Outcome }
+import ./sky
+import ./survey { Field, Survey, Weights }
+import ./timesheet { Tally }
+import ./weather { Weather }
+
+pub data Played { outcome: Outcome, entries: List<(time.Date, Entry)> }
+
+pub fn play(survey: Survey, fields: [Field], weights: Weights) -> Played {
+  site = survey.site
+  var weather = Weather(survey.weather, survey.seed), tally = Tally {}
+  var coverage = Coverage(fields.size, survey.filters.size, survey.pair_window)
+  var entries = List<(time.Date, Entry)>()
+  var stopped_at = darkness.noon_of(site, survey.first_night)
+  var pointing = site.zenith_at(stopped_at), filter = 0
+
+  for number in 0..survey.nights {
+    date = survey.date_of(number)
+    noon = darkness.noon_of(site, date)
+    day = weather.next_day(noon, date.month)
+    targets = sky.precessed(fields.map(field => Direction.of_degrees(field.ra, field.dec)), noon)
+    coverage.begin_night(number)
+
+    for span in darkness.dark_spans(site, noon, survey.night_sun_altitude) {
+      var now = span.start, deadline = span.start
+      while now < span.end {
+        if day.at(now).is_closed {
+          tally.closed += 1
+          now += 1
+          continue
+        }
+
+        deadline = max(deadline, now)
+        while deadline < span.end and not day.at(deadline).is_closed { deadline += 1 }
+        situation = Situation {
+          sky: site.sky_at(now),
+          conditions: day.at(now),
+          pointing: sky.after_turning(pointing, now - stopped_at),
+          filter,
+          deadline,
+        }
+
+        pick = Scheduler { survey, weights, targets }.choose(situation, coverage) else {
+          tally.idle += min(60, deadline - now)
+          now += min(60, deadline - now)
+          continue
+        }
+
+        target = targets[pick.field]
+        chosen = survey.filters[pick.filter]
+        move = survey.telescope.move_seconds(situation.pointing, target)
+        change = if pick.filter == filter { 0 } else { survey.telescope.filter_change_seconds }
+        start = now + move + change
+        middle = start + chosen.exposure_seconds / 2
+        exposure = Exposure {
+          field: pick.field,
+          filter: pick.filter,
+          picked_at: now,
+          start,
+          end: start + chosen.exposure_seconds,
+          effective_seconds: F64(chosen.exposure_seconds)
+            * chosen.efficiency(target, site.sky_at(middle), day.at(middle)),
+        }
+
+        entries.push(
+          (
+            date,
+            Entry {
+              exposure,
+              altitude: sky.altitude(target, site.zenith_at(middle)),
+              moon_distance: target.degrees_from(site.sky_at(middle).moon),
+              conditions: day.at(middle),
+              partner: coverage.record(exposure),
+            },
+          )
+        )
+
+        tally.moving += move
+        tally.changing_filters += change
+        tally.exposing += chosen.exposure_seconds
+        (now, stopped_at, pointing, filter) = (exposure.end, exposure.end, target, pick.filter)
+      }
+    }
+  }
+
+  Played { outcome: Outcome { strategy: "plain", tally, coverage }, entries }
+}

@@ -4,20 +4,30 @@ import ./survey { Weights }
 // A night at new moon, with the telescope at the zenith and its first filter in place.
 fn dusk() -> Second { utc("2027-01-08T02:00:00") }
 
-// `dome` has a letter for each five minutes: o for open, and x for closed.
-fn play_with(target: Direction, seconds: Int, dome: Str, weights: Weights = Weights {}) -> Logbook {
+table conditions_of(letter: u8) -> Conditions {
+  'x'  => Conditions { is_closed: true, cloud_loss: 0.0, blur: 1.0 }
+  'c'  => Conditions { is_closed: false, cloud_loss: 1.25, blur: 1.0 }
+  'b'  => Conditions { is_closed: false, cloud_loss: 0.0, blur: 2.0 }
+  else => Conditions { is_closed: false, cloud_loss: 0.0, blur: 1.0 }
+}
+
+// `dome` has a letter for each five minutes: o for open and clear, and x for closed. The letter c
+// is cloud that leaves a tenth of an exposure effective, and b is blur that leaves a quarter.
+fn play_among(targets: [Direction], seconds: Int, dome: Str, weights: Weights) -> Logbook {
   survey = small_survey()
-  steps =
-    dome.bytes.map(letter => Conditions { is_closed: letter == 'x', cloud_loss: 0.0, blur: 1.0 })
   var mount = Mount { pointing: overhead(), stopped_at: dusk(), filter: 0 }
-  var coverage = Coverage(1, 2, survey.pair_window)
+  var coverage = Coverage(targets.size, 2, survey.pair_window)
   play(
-    Scheduler { survey, weights, targets: [target] },
+    Scheduler { survey, weights, targets },
     Span { start: dusk(), end: dusk() + seconds },
-    DayWeather { noon: dusk(), steps },
+    DayWeather { noon: dusk(), steps: dome.bytes.map(letter => conditions_of(letter)) },
     edit mount,
     edit coverage,
   )
+}
+
+fn play_with(target: Direction, seconds: Int, dome: Str, weights: Weights = Weights {}) -> Logbook {
+  play_among([target], seconds, dome, weights)
 }
 
 fn overhead() -> Direction { pachon.zenith_at(dusk()) }
@@ -48,4 +58,45 @@ test "a filter change is paid for, after the move" {
 test "a night with nothing up is idle, and a cloudy one is closed" {
   expect play_with(Direction.of_degrees(0.0, 90.0), 1000, "oooo").tally == Tally { idle: 1000 }
   expect play_with(overhead(), 1000, "xxxx") == Logbook { tally: Tally { closed: 1000 } }
+}
+
+test "an exposure's depth is set by the weather at its middle" {
+  // The exposures run from 305 to 605 and from 609 to 909, so each ends in other weather.
+  (dome, expected) = each(("xcbo", [30.0, 75.0]), ("xboc", [75.0, 300.0]))
+  log = play_with(pachon.zenith_at(dusk() + 600), 909, dome)
+  expect starts(log) == [305, 609]
+  for at, entry in log.entries {
+    expect entry.exposure.effective_seconds.is_near(expected[at], 0.3)
+  }
+}
+
+test "an exposure's depth is set by its own filter" {
+  // At two airmasses, blur and the brighter sky leave 0.218 of each second. Extinction then leaves
+  // 0.832 of that in g, and 0.938 in z.
+  low = Direction.of_degrees(0.0, -90.0)
+  log = play_with(low, 700, "ooo", Weights { filter_share: 1.0 })
+  expect log.entries.map(entry => entry.exposure.filter) == [0, 1]
+  expect log.entries[0].exposure.effective_seconds.is_near(300.0 * 0.218 * 0.832, 1.5)
+  expect log.entries[1].exposure.effective_seconds.is_near(200.0 * 0.218 * 0.938, 1.5)
+}
+
+test "bad weather makes a better field less worth the move" {
+  // The first field is past its best, and the second is at its best but 25 seconds further away.
+  targets = [sky.after_turning(overhead(), -7200), Direction.of_degrees(0.0, -90.0)]
+  (dome, field) = each(("oo", 1), ("co", 0), ("bo", 0))
+  log = play_among(targets, 400, dome, Weights { depth: 1.0, move: 0.5 })
+  expect log.entries[0].exposure.field == field
+}
+
+test "an idle telescope looks again after a minute" {
+  // A field that rises above the limit during a wait is taken at the wait's end.
+  (rises_after, picked_after) = each((1, 60), (59, 60), (61, 120), (290, 300))
+  zenith = pachon.zenith_at(dusk() + rises_after)
+  across = zenith.distance_from_axis()
+  east = Direction { x: -zenith.y / across, y: zenith.x / across, z: 0.0 }
+  slope = F64(3).sqrt()  // The tangent of 60 degrees from the zenith.
+  rising = Direction.toward(zenith.x + slope * east.x, zenith.y + slope * east.y, zenith.z)
+
+  log = play_with(rising, 900, "ooo")
+  expect log.entries[0].exposure.picked_at == dusk() + picked_after
 }

@@ -1,24 +1,31 @@
 #!/usr/bin/env python3
-"""Runs the built program, and audits its tables with astronomy that shares nothing with it.
+"""Runs the built program, and audits its tables and its report with code that shares nothing with it.
 
-This uses spherical trigonometry, the Astronomical Almanac's short series and precession by rates.
+This uses spherical trigonometry, the Astronomical Almanac's short series and precession by rates,
+and works out depths in magnitudes.
 It plays the example's first 240 nights, unless it's given a survey, its fields and a number of nights.
 """
-import csv, json, os, subprocess, sys
+import csv, json, os, re, subprocess, sys
+from collections import Counter, defaultdict
 from datetime import datetime
-from math import acos, asin, atan2, cos, degrees, radians, sin
+from math import acos, asin, atan2, cos, degrees, exp, log10, radians, sin, sqrt
 
 example = os.path.join(os.path.dirname(os.path.abspath(__file__)), "..", "example")
 survey_path, fields_path, nights = sys.argv[1:] or [f"{example}/survey.json", f"{example}/fields.csv", "240"]
 command = [os.environ["PROGRAM"], survey_path, fields_path, "--nights", nights, "--out", "tables"]
-subprocess.run(command, check=True)
+report = subprocess.run(command, check=True, stdout=subprocess.PIPE, text=True).stdout
+print(report)
 
 survey = json.load(open(survey_path))
 scope, window = survey["telescope"], survey["pair_window"]
 latitude, longitude = survey["site"]["latitude"], survey["site"]["longitude"]
+filters = {each["name"]: each for each in survey["filters"]}
 
 # In degrees. The Almanac's moon is good to 0.3 in longitude and 0.2 in latitude.
 STAR_ERROR, SUN_ERROR, MOON_ERROR = 0.02, 0.02, 0.4
+
+# The table gives cloud and seeing to two places. Depths may be off by this many magnitudes besides.
+WEATHER_ERROR, DEPTH_ERROR = 0.005, 0.01
 
 
 def rows(path): return csv.DictReader(open(path))
@@ -26,6 +33,7 @@ def sind(x): return sin(radians(x))
 def cosd(x): return cos(radians(x))
 def days(second): return (second - 946728000) / 86400
 def second_of(stamp): return round(datetime.fromisoformat(stamp.replace("Z", "+00:00")).timestamp())
+def noon_of(date): return second_of(date + "T12:00:00Z") - round(longitude * 240)
 def zenith(t): return (15 * (18.697374558 + 24.06570982441908 * days(t)) + longitude, latitude)
 def altitude(place, t): return 90 - apart(place, zenith(t))
 
@@ -65,8 +73,115 @@ def moon(t):
             dec - parallax * (sind(latitude) * cosd(dec) - cosd(latitude) * cosd(hour) * sind(dec)))
 
 
+def airmass(height): return sqrt((707 * sind(height)) ** 2 + 1415) - 707 * sind(height)
+
+
+def depth(band, height, cloud, seeing, moon_height, moon_distance, phase):
+    """Returns one exposure's limiting magnitude, with Krisciunas and Schaefer's sky in nanolamberts."""
+    air, k = airmass(height), band["extinction"]
+    at_zenith = 34.08 * exp(20.7233 - 0.92104 * band["sky_brightness"])
+    sky = at_zenith * air * 10 ** (-0.4 * k * (air - 1))
+    if moon_height > 0:
+        scattering = 10 ** 5.36 * (1.06 + cosd(moon_distance) ** 2) + 10 ** (6.15 - moon_distance / 40)
+        light = 10 ** (-0.4 * (3.84 + 0.026 * phase + 4e-9 * phase ** 4 + k * airmass(moon_height)))
+        sky += scattering * light * (1 - 10 ** (-0.4 * k * air))
+    width = seeing * air ** 0.6 / survey["weather"]["median_seeing"]
+    return band["depth"] - cloud - k * (air - 1) - 2.5 * log10(width) - 1.25 * log10(sky / at_zenith)
+
+
+def audit_middle(row, target, t):
+    """Checks the columns that describe the middle of an exposure."""
+    lunar, height = moon(t), altitude(target, t)
+    distance, phase = apart(target, lunar), 180 - apart(lunar, sun(t))
+    assert abs(height - float(row["altitude"])) < STAR_ERROR, row
+    assert abs(distance - float(row["moon_distance"])) < MOON_ERROR, row
+
+    # Every strategy has the same weather in the same five minutes.
+    weather = float(row["cloud_loss"]), float(row["zenith_seeing"])
+    assert weather_seen.setdefault((t - noon) // 300, weather) == weather, row
+
+    # The depth lies between those of the worst and the best sky that the errors allow.
+    moon_height = altitude(lunar, t)
+    worst, best = (
+        depth(filters[row["filter"]], height, *(each + sign * WEATHER_ERROR for each in weather),
+              moon_height + sign * MOON_ERROR, distance, phase - sign * MOON_ERROR)
+        for sign in (1, -1))
+    assert worst - DEPTH_ERROR < float(row["depth"]) < best + DEPTH_ERROR, row
+
+
+class Visits:
+    """One field's rows of the exposures table, added up."""
+
+    def __init__(self):
+        self.exposures, self.pairs, self.nights, self.paired_nights = 0, 0, set(), set()
+        self.stacks = Counter()  # For each filter, the sum of the squared signal to noise.
+
+    def add(self, row, night):
+        self.exposures += 1
+        self.nights.add(night)
+        self.stacks[row["filter"]] += 10 ** (0.8 * float(row["depth"]))
+        if row["pairs_with"]:
+            self.pairs += 1
+            self.paired_nights.add(night)
+
+    def gaps(self):
+        nights = sorted(self.nights)
+        return sorted(later - earlier for earlier, later in zip(nights, nights[1:]))
+
+
+def percentile(ascending, rank): return ascending[-(-len(ascending) * rank // 100) - 1]
+def percent(part, whole): return f"{100 * part / whole:.1f}%"
+
+
+def is_stack(cell, stack, error):
+    return abs(float(cell) - 1.25 * log10(stack)) < error if stack else cell in ("", "-")
+
+
+def audit_fields(strategy, fields):
+    table = list(rows(f"tables/{strategy}-fields.csv"))
+    assert [(row["field"], (float(row["ra"]), float(row["dec"]))) for row in table] == list(catalog.items())
+    for row in table:
+        own = fields[row["field"]]
+        gaps = own.gaps() or [""]
+        expected = own.exposures, len(own.nights), percentile(gaps, 50), gaps[-1], own.pairs
+        columns = "exposures", "nights", "median_gap", "longest_gap", "pairs"
+        assert [row[name] for name in columns] == [str(each) for each in expected], row
+        assert all(is_stack(row[f"depth_{name}"], own.stacks[name], 0.0011) for name in filters), row
+
+
+def audit_report(strategy, seconds, fields):
+    """Works out each of a strategy's cells again. Every field has to get above the limit."""
+    lines = [re.split(r"\s{2,}", line.strip()) for line in report.splitlines()[3:]]
+    cells = {line[0]: line[1 + lines[0].index(strategy)] for line in lines[1:] if len(line) > 1}
+    for name in filters:
+        stacks = sorted(own.stacks[name] for own in fields)
+        for label, rank in ("median field", 50), ("10th percentile", 10):
+            assert is_stack(cells.pop(f"{name}, {label}"), percentile(stacks, rank), 0.0056), (name, label)
+
+    exposures, pairs = sum(own.exposures for own in fields), sum(own.pairs for own in fields)
+    seen, gaps = sorted(len(own.nights) for own in fields), sorted(gap for own in fields for gap in own.gaps())
+    activities, wanted = ("exposing", "moving", "changing_filters", "idle", "closed"), survey["revisit_nights"]
+    expected = {
+        **{name.replace("_", " "): percent(seconds[name], seconds["dark"]) for name in activities},
+        **{f"{name}, share of exposing": percent(seconds["filters"][name], seconds["exposing"]) for name in filters},
+        "exposures": exposures,
+        "fields never visited": seen.count(0),
+        "nights seen, median field": percentile(seen, 50),
+        "nights seen, 10th percentile": percentile(seen, 10),
+        "median": percentile(gaps, 50),
+        "90th percentile": percentile(gaps, 90),
+        "longest": gaps[-1],
+        f"{wanted} or fewer": percent(sum(gap <= wanted for gap in gaps), len(gaps)),
+        "completed": pairs,
+        "exposures in a pair": percent(2 * pairs, exposures),
+        "a field's nights with a pair": percent(sum(len(own.paired_nights) for own in fields), sum(seen)),
+    }
+    assert {label: cell.replace(",", "") for label, cell in cells.items()} == {
+        label: str(value) for label, value in expected.items()}, (cells, expected)
+
+
 def audit(spent):
-    exposing = overhead = changing = pairs = 0
+    exposing, overhead, changing, fields = Counter(), 0, 0, defaultdict(Visits)
     night, last, last_end, last_filter = None, None, 0, survey["filters"][0]["name"]
     for row in rows(f"tables/{spent['strategy']}-exposures.csv"):
         start = second_of(row["start"])
@@ -78,7 +193,8 @@ def audit(spent):
             assert altitude(target, t) > scope["min_altitude"] - STAR_ERROR, row
             assert apart(target, moon(t)) > scope["min_moon_distance"] - MOON_ERROR, row
             assert altitude(sun(t), t) < survey["night_sun_altitude"] + SUN_ERROR, row
-        assert abs(altitude(target, (start + end) / 2) - float(row["altitude"])) < STAR_ERROR, row
+        assert end - start == filters[row["filter"]]["exposure_seconds"], row
+        audit_middle(row, target, (start + end) // 2)
 
         change = 0 if row["filter"] == last_filter else scope["filter_change_seconds"]
         if last:
@@ -88,23 +204,26 @@ def audit(spent):
             assert -0.05 < rounding < 1.05, row
 
         if row["night"] != night:
-            night, unpaired = row["night"], {}
+            night, unpaired, evening = row["night"], {}, noon_of(row["night"])
+        assert evening <= picked and end <= evening + 86400, row
         if row["pairs_with"]:
             first = second_of(row["pairs_with"])
             assert unpaired.pop(first) == row["field"], row
             assert window["min_gap_seconds"] <= start - first <= window["max_gap_seconds"], row
-            pairs += 1
         else:
             unpaired[start] = row["field"]
 
-        exposing, overhead, changing = exposing + end - start, overhead + start - picked, changing + change
+        fields[row["field"]].add(row, evening // 86400)
+        exposing[row["filter"]] += end - start
+        overhead, changing = overhead + start - picked, changing + change
         last, last_end, last_filter = target, end, row["filter"]
 
     seconds = {name: int(cell) for name, cell in spent.items() if name != "strategy"}
-    assert seconds["exposing"] == exposing > seconds["dark"] / 2
+    assert seconds["exposing"] == sum(exposing.values()) > seconds["dark"] / 2
     assert (seconds["moving"], seconds["changing_filters"]) == (overhead - changing, changing)
-    assert seconds["dark"] == exposing + overhead + seconds["idle"] + seconds["closed"]
-    assert pairs == sum(int(row["pairs"]) for row in rows(f"tables/{spent['strategy']}-fields.csv"))
+    assert seconds["dark"] == seconds["exposing"] + overhead + seconds["idle"] + seconds["closed"]
+    audit_fields(spent["strategy"], fields)
+    audit_report(spent["strategy"], {**seconds, "filters": exposing}, [fields[name] for name in catalog])
 
 
 catalog = {row["name"]: (float(row["ra"]), float(row["dec"])) for row in rows(fields_path)}
@@ -113,10 +232,11 @@ assert [spent["strategy"] for spent in times] == [each["name"] for each in surve
 assert len({(spent["dark"], spent["closed"]) for spent in times}) == 1
 
 # The dark time, sampled every five minutes.
-noon = second_of(survey["first_night"] + "T12:00:00Z") - round(longitude * 240)
+noon = noon_of(survey["first_night"])
 samples = range(noon + 150, noon + int(nights) * 86400, 300)
 dark = 300 * sum(altitude(sun(t), t) < survey["night_sun_altitude"] for t in samples)
 assert abs(dark / int(times[0]["dark"]) - 1) < 0.001
 
+weather_seen = {}
 for spent in times:
     audit(spent)

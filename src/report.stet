@@ -19,7 +19,7 @@ pub fn render(survey: Survey, fields: [Field], nights: [Night], outcomes: [Outco
   var text = "{nights.size.with_noun("night", "nights")} from {survey.first_night}, "
     + "with {(F64(dark_seconds) / 3600.0).to_fixed(1)} dark hours and weather seed {survey.seed}\n"
 
-  rising = rising_fields(survey, fields, nights[0])
+  rising = rising_fields(survey, fields, nights)
   text.add(fields.size.with_noun("field", "fields"))
   if rising.size < fields.size {
     text.add(", with {fields.size - rising.size} always too low and left out of the percentiles")
@@ -37,15 +37,22 @@ pub fn render(survey: Survey, fields: [Field], nights: [Night], outcomes: [Outco
   "{text}\n\n{unicode.format_table(rows, alignments)}"
 }
 
-// Returns the positions of the fields that ever get above the altitude limit.
-fn rising_fields(survey: Survey, fields: [Field], night: Night) -> List<Size> {
-  targets =
-    sky.precessed(fields.map(field => Direction.of_degrees(field.ra, field.dec)), night.noon)
-  zenith = survey.site.zenith_at(night.noon)
+// Returns the positions of the fields that ever get above the altitude limit. Precession can carry
+// a field across the limit during the season, so this looks at every night.
+fn rising_fields(survey: Survey, fields: [Field], nights: [Night]) -> List<Size> {
+  catalog = fields.map(field => Direction.of_degrees(field.ra, field.dec))
   limit = survey.telescope.min_altitude.to_radians().sin()
+  var rises = List.filled(fields.size, false)
+  for night in nights {
+    zenith = survey.site.zenith_at(night.noon)
+    for at, target in sky.precessed(catalog, night.noon) {
+      if sky.highest_sine(target, zenith) >= limit { rises[at] = true }
+    }
+  }
+
   var rising = List<Size>()
-  for at, target in targets {
-    if sky.highest_sine(target, zenith) >= limit { rising.push(at) }
+  for at, does_rise in rises {
+    if does_rise { rising.push(at) }
   }
 
   rising

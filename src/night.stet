@@ -3,6 +3,7 @@ import ./coverage { Coverage, Exposure }
 import ./direction { Direction }
 import ./scheduler { Pick, Scheduler, Situation }
 import ./sky { Second }
+import ./telescope
 import ./timesheet { Span, Tally, Timesheet }
 import ./weather { Conditions, DayWeather }
 
@@ -23,13 +24,27 @@ pub data Entry {
 
 pub data Logbook { tally: Tally = Tally {}, entries: List<Entry> = [] }
 
-spec fn is_within_limits(scheduler: Scheduler, exposure: Exposure) -> Bool {
+spec fn passes_limit_check(scheduler: Scheduler, exposure: Exposure) -> Bool {
   exposure.field < scheduler.targets.size
     and scheduler.survey.telescope.may_follow(
       scheduler.targets[exposure.field],
       scheduler.survey.site.sky_at(exposure.picked_at),
       exposure.end - exposure.picked_at,
     )
+}
+
+// At each second from the pick to the end, the field is within the limits, provided that the sky
+// is no worse than the check's forecast.
+spec fn stays_within_limits(scheduler: Scheduler, exposure: Exposure) -> Bool {
+  site = scheduler.survey.site
+  target = scheduler.targets.get(exposure.field) else return false
+  picked = site.sky_at(exposure.picked_at)
+  every second in exposure.picked_at..=exposure.end {
+    seen = site.sky_at(second)
+    if telescope.is_as_forecast(target, picked, exposure.end - exposure.picked_at, seen) {
+      scheduler.survey.telescope.is_within_limits(target, seen)
+    }
+  }
 }
 
 pub fn play(
@@ -45,7 +60,8 @@ pub fn play(
     == result.entries.sum(entry => entry.exposure.end - entry.exposure.start)
 
   // Every exposure is within the limits and in the dark, and is over before the next is picked.
-  claim every entry in result.entries { is_within_limits(scheduler, entry.exposure) }
+  claim every entry in result.entries { passes_limit_check(scheduler, entry.exposure) }
+  claim every entry in result.entries { stays_within_limits(scheduler, entry.exposure) }
   claim every entry in result.entries {
     span.start <= entry.exposure.picked_at <= entry.exposure.start < entry.exposure.end <= span.end
   }
@@ -56,7 +72,7 @@ pub fn play(
 
   var sheet = Timesheet(span), entries = List<Entry>()
   while sheet.now < span.end {
-    invariant every entry in entries { is_within_limits(scheduler, entry.exposure) }
+    invariant every entry in entries { passes_limit_check(scheduler, entry.exposure) }
     invariant every entry in entries {
       span.start
         <= entry.exposure.picked_at

@@ -21,10 +21,8 @@ fn expect_within_limits(survey: Survey, fields: [Field], season: Played) {
     exposure = entry.exposure
     field = fields[exposure.field]
     target = sky.precessed([Direction.of_degrees(field.ra, field.dec)], exposure.start)[0]
-    for part in 0..=4 {
-      now = survey.site.sky_at(
-        exposure.picked_at + (exposure.end - 1 - exposure.picked_at) * part / 4
-      )
+    for second in exposure.picked_at..exposure.end {
+      now = survey.site.sky_at(second)
       expect sky.altitude(target, now.zenith) >= survey.telescope.min_altitude
       expect target.degrees_from(now.moon) >= survey.telescope.min_moon_distance
       expect sky.altitude(now.sun, now.zenith) < survey.night_sun_altitude

@@ -3,7 +3,7 @@ import json { Json }
 import math { pi }
 import ./direction { Direction }
 import ./numbers { Positive, Seconds }
-import ./sky { Sky }
+import ./sky { Latitude, Longitude, Second, Site, Sky }
 
 pub type Altitude = F64 where 0.0 <= it <= 90.0, "must be from 0 to 90 degrees"
 pub type Separation = F64 where 0.0 <= it <= 180.0, "must be from 0 to 180 degrees"
@@ -16,14 +16,48 @@ pub data Telescope is Json {
   filter_change_seconds: Seconds,
 }
 
+// Two ways of working out one altitude can differ by this many degrees, near the zenith.
+const rounding_degrees = 1e-5
+
+// The spec's rule, for one second: the target is high enough, and far enough from the moon.
+pub spec fn Telescope.is_within_limits(self, target: Direction, seen: Sky) -> Bool {
+  sky.altitude(target, seen.zenith) + rounding_degrees >= @min_altitude
+    and target.degrees_from(seen.moon) >= @min_moon_distance
+}
+
+// Looking at each second would be too slow, so `may_follow` forecasts the worst of the next
+// `seconds`. This says that a later sky is no worse than that. It's trigonometry that the prover
+// can't follow, so proofs have it as a condition, and it's tested.
+pub spec fn is_as_forecast(target: Direction, now: Sky, seconds: Int, later: Sky) -> Bool {
+  sky.altitude(target, later.zenith) + rounding_degrees
+      >= lowest_altitude(target, now.zenith, seconds)
+    and target.degrees_from(later.moon) >= least_moon_distance(target, now.moon, seconds)
+}
+
+// A second in the years 0 to 9999.
+type SeasonSecond = Second where -62_167_219_200 <= it <= 253_402_300_800
+
+// The condition holds at every site, for every target, and at each second of any exposure.
+pub proof fn forecast_holds(
+  site: Site,
+  ra: Longitude,
+  dec: Latitude,
+  start: SeasonSecond,
+  elapsed: Seconds,
+  remaining: Seconds,
+) {
+  tested claim is_as_forecast(
+    Direction.of_degrees(ra, dec),
+    site.sky_at(start),
+    elapsed + remaining,
+    site.sky_at(start + elapsed),
+  )
+}
+
 // Returns whether a target is within both limits now, and stays within them for `seconds`.
 pub fn Telescope.may_follow(self, target: Direction, now: Sky, seconds: Int) -> Bool {
-  claim if result {
-    lowest_altitude(target, now.zenith, seconds) >= @min_altitude
-  }
-
-  claim if result {
-    least_moon_distance(target, now.moon, seconds) >= @min_moon_distance
+  claim every later: Sky {
+    if result and is_as_forecast(target, now, seconds, later) { @is_within_limits(target, later) }
   }
 
   lowest_altitude(target, now.zenith, seconds) >= @min_altitude

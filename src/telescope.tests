@@ -1,5 +1,4 @@
 import ./fixtures { pachon, scope }
-import ./sky { Site }
 
 // A sky on the equator, with the moon underfoot.
 fn equator_sky() -> Sky {

@@ -33,18 +33,12 @@ spec fn passes_limit_check(scheduler: Scheduler, exposure: Exposure) -> Bool {
     )
 }
 
-// At each second from the pick to the end, the field is within the limits, provided that the sky
-// is no worse than the check's forecast.
-spec fn stays_within_limits(scheduler: Scheduler, exposure: Exposure) -> Bool {
-  site = scheduler.survey.site
-  target = scheduler.targets.get(exposure.field) else return false
-  picked = site.sky_at(exposure.picked_at)
-  every second in exposure.picked_at..=exposure.end {
-    seen = site.sky_at(second)
-    if telescope.is_as_forecast(target, picked, exposure.end - exposure.picked_at, seen) {
-      scheduler.survey.telescope.is_within_limits(target, seen)
-    }
-  }
+spec fn has_open_dome(weather: DayWeather, exposure: Exposure) -> Bool {
+  every second in exposure.picked_at..exposure.end { weather.is_open(second) }
+}
+
+spec fn closed_seconds(weather: DayWeather, start: Int, end: Int) -> Int {
+  range_list(start, end).count(second => not weather.is_open(second))
 }
 
 pub fn play(
@@ -59,9 +53,22 @@ pub fn play(
   claim result.tally.exposing
     == result.entries.sum(entry => entry.exposure.end - entry.exposure.start)
 
-  // Every exposure is within the limits and in the dark, and is over before the next is picked.
+  // At each second from a pick to its exposure's end, the field is high enough and far enough from
+  // the moon, provided that the sky is no worse than the check's forecast.
   claim every entry in result.entries { passes_limit_check(scheduler, entry.exposure) }
-  claim every entry in result.entries { stays_within_limits(scheduler, entry.exposure) }
+  claim every entry in result.entries {
+    exposure = entry.exposure
+    target = scheduler.targets[exposure.field]
+    picked = scheduler.survey.site.sky_at(exposure.picked_at)
+    every second in exposure.picked_at..=exposure.end {
+      seen = scheduler.survey.site.sky_at(second)
+      if telescope.is_as_forecast(target, picked, exposure.end - exposure.picked_at, seen) {
+        scheduler.survey.telescope.is_within_limits(target, seen)
+      }
+    }
+  }
+
+  // Every exposure is in the dark, and is over before the next is picked.
   claim every entry in result.entries {
     span.start <= entry.exposure.picked_at <= entry.exposure.start < entry.exposure.end <= span.end
   }
@@ -70,8 +77,30 @@ pub fn play(
     result.entries[at - 1].exposure.end <= result.entries[at].exposure.picked_at
   }
 
+  // The seconds counted as closed are the weather's own, whatever the strategy, and the dome is
+  // open from each pick to its exposure's end.
+  claim result.tally.closed == closed_seconds(weather, span.start, span.end)
+  claim every entry in result.entries { has_open_dome(weather, entry.exposure) }
+
+  // The seconds counted as moving or changing filters are those from each pick to its start.
+  claim result.tally.moving + result.tally.changing_filters
+    == result.entries.sum(entry => entry.exposure.start - entry.exposure.picked_at)
+
+  // The telescope is idle only when the scheduler has found nothing, and for a minute at most.
+  claim before Timesheet.spend(_, activity, seconds) {
+    if activity == :idle { seconds <= 60 and last Scheduler.choose returned none }
+  }
+
+  // The scheduler is given the real sky and weather.
+  claim before Scheduler.choose(_, now, _) {
+    identical(now.sky, scheduler.survey.site.sky_at(now.sky.time))
+      and identical(now.conditions, weather.at(now.sky.time))
+  }
+
   var sheet = Timesheet(span), entries = List<Entry>()
   while sheet.now < span.end {
+    invariant sheet.tally.closed == closed_seconds(weather, span.start, sheet.now)
+    invariant every entry in entries { has_open_dome(weather, entry.exposure) }
     invariant every entry in entries { passes_limit_check(scheduler, entry.exposure) }
     invariant every entry in entries {
       span.start
@@ -129,6 +158,7 @@ fn expose(
   claim old sheet.now <= result.exposure.start and result.exposure.end == sheet.now
   claim sheet.span == old sheet.span
   claim sheet.tally.exposing == old sheet.tally.exposing + pick.exposure_seconds
+  claim sheet.tally.closed == old sheet.tally.closed and sheet.tally.idle == old sheet.tally.idle
 
   picked_at = sheet.now
   sheet.spend(:moving, pick.move_seconds)

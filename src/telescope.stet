@@ -20,7 +20,9 @@ pub data Telescope is Json {
 const rounding_degrees = 1e-5
 
 // The spec's rule, for one second: the target is high enough, and far enough from the moon.
-pub spec fn Telescope.is_within_limits(self, target: Direction, seen: Sky) -> Bool {
+pub fn Telescope.is_within_limits(self, target: Direction, seen: Sky) -> Bool {
+  claim never panics  // A proof that calls this has to know that it returns.
+
   sky.altitude(target, seen.zenith) + rounding_degrees >= @min_altitude
     and target.degrees_from(seen.moon) >= @min_moon_distance
 }
@@ -28,7 +30,9 @@ pub spec fn Telescope.is_within_limits(self, target: Direction, seen: Sky) -> Bo
 // Looking at each second would be too slow, so `may_follow` forecasts the worst of the next
 // `seconds`. This says that a later sky is no worse than that. It's trigonometry that the prover
 // can't follow, so proofs have it as a condition, and it's tested.
-pub spec fn is_as_forecast(target: Direction, now: Sky, seconds: Int, later: Sky) -> Bool {
+pub fn is_as_forecast(target: Direction, now: Sky, seconds: Int, later: Sky) -> Bool {
+  claim never panics  // A proof that calls this has to know that it returns.
+
   sky.altitude(target, later.zenith) + rounding_degrees
       >= lowest_altitude(target, now.zenith, seconds)
     and target.degrees_from(later.moon) >= least_moon_distance(target, now.moon, seconds)

@@ -31,11 +31,27 @@ pub data DayWeather { noon: Second, steps: List<Conditions> }
 
 pub fn DayWeather.at(self, time: Second) -> Conditions { @steps[(time - @noon) / step_seconds] }
 
+// A second outside the 24 hours counts as closed.
+pub spec fn DayWeather.is_open(self, time: Int) -> Bool {
+  time >= @noon and @steps.get((time - @noon) / step_seconds) is some(step) and not step.is_closed
+}
+
 // Returns when the dome next opens or closes after `time`, or else the end of the 24 hours.
 pub fn DayWeather.next_dome_change(self, time: Second) -> Second {
+  require time >= @noon
+
+  claim result > time
+  claim every second in time..result { @is_open(second) == @is_open(time) }
+
   is_closed = @at(time).is_closed
   var step = (time - @noon) / step_seconds + 1
-  while step < @steps.size and @steps[step].is_closed == is_closed { step += 1 }
+  while step < @steps.size and @steps[step].is_closed == is_closed {
+    invariant (time - @noon) / step_seconds < step <= @steps.size
+    invariant every at in (time - @noon) / step_seconds..step { @steps[at].is_closed == is_closed }
+
+    step += 1
+  }
+
   @noon + step * step_seconds
 }
 

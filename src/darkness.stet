@@ -12,13 +12,28 @@ pub fn noon_of(site: Site, date: time.Date) -> Second {
   date.start_of_day().seconds() + seconds_per_day / 2 - offset
 }
 
+// The spans are in order, share no second, and lie in the 24 hours from `noon`.
+pub spec fn are_in_one_day(spans: [Span], noon: Int) -> Bool {
+  every at, span in spans {
+    noon <= span.start
+      and span.end <= noon + 86_400
+      and every earlier in 0..at { spans[earlier].end <= span.start }
+  }
+}
+
 // Returns the parts of the 24 hours from `noon` when the sun is below `sun_altitude`, in order.
 // That's usually one span. Near a pole it can be none, all 24 hours, or two.
 pub fn dark_spans(site: Site, noon: Second, sun_altitude: F64) -> List<Span> {
+  claim are_in_one_day(result, noon)
+
   max_rate = sky.turn_rate * site.latitude.to_radians().cos() + max_sun_rate
   end = noon + seconds_per_day
   var spans = List<Span>(), dusk: Second? = none, now = noon
   while now < end {
+    invariant now >= noon and are_in_one_day(spans, noon)
+    invariant every span in spans { span.end <= (dusk else now) }
+    invariant if dusk is some(start) { noon <= start <= now and start < end }
+
     height = sky.altitude(sky.sun_at(now), site.zenith_at(now)) - sun_altitude
     if height < 0.0 {
       dusk = dusk else now

@@ -16,6 +16,12 @@ pub data Night { date: time.Date, noon: Second, dark: List<Span> }
 pub fn Night.seconds(self) -> Int { @dark.sum(span => span.end - span.start) }
 
 pub fn calendar(survey: Survey) -> List<Night> {
+  // The nights are a day apart, and each one's darkness is within its own day, so no second is in
+  // two spans.
+  claim result.size == survey.nights
+  claim every number, tonight in result { tonight.noon == result[0].noon + number * 86_400 }
+  claim every tonight in result { darkness.are_in_one_day(tonight.dark, tonight.noon) }
+
   List.filled_by(survey.nights, number => {
     date = survey.date_of(number)
     noon = darkness.noon_of(survey.site, date)

@@ -33,6 +33,16 @@ spec fn passes_limit_check(scheduler: Scheduler, exposure: Exposure) -> Bool {
     )
 }
 
+spec fn stays_within_limits(scheduler: Scheduler, exposure: Exposure) -> Bool {
+  scheduler.targets.get(exposure.field) is some(target)
+    and scheduler.survey.telescope.stays_within_limits(
+      scheduler.survey.site,
+      target,
+      exposure.picked_at,
+      exposure.end - exposure.picked_at,
+    )
+}
+
 spec fn has_open_dome(weather: DayWeather, exposure: Exposure) -> Bool {
   every second in exposure.picked_at..exposure.end { weather.is_open(second) }
 }
@@ -53,20 +63,9 @@ pub fn play(
   claim result.tally.exposing
     == result.entries.sum(entry => entry.exposure.end - entry.exposure.start)
 
-  // At each second from a pick to its exposure's end, the field is high enough and far enough from
-  // the moon, provided that the sky is no worse than the check's forecast.
+  // Every exposure is within the limits.
   claim every entry in result.entries { passes_limit_check(scheduler, entry.exposure) }
-  claim every entry in result.entries {
-    exposure = entry.exposure
-    target = scheduler.targets[exposure.field]
-    picked = scheduler.survey.site.sky_at(exposure.picked_at)
-    every second in exposure.picked_at..=exposure.end {
-      seen = scheduler.survey.site.sky_at(second)
-      if telescope.is_as_forecast(target, picked, exposure.end - exposure.picked_at, seen) {
-        scheduler.survey.telescope.is_within_limits(target, seen)
-      }
-    }
-  }
+  claim every entry in result.entries { stays_within_limits(scheduler, entry.exposure) }
 
   // Every exposure is in the dark, and is over before the next is picked.
   claim every entry in result.entries {
@@ -99,6 +98,12 @@ pub fn play(
 
   var sheet = Timesheet(span), entries = List<Entry>()
   while sheet.now < span.end {
+    invariant every entry in entries { stays_within_limits(scheduler, entry.exposure) }
+    invariant sheet.span == span
+    invariant sheet.tally.exposing
+      == entries.sum(entry => entry.exposure.end - entry.exposure.start)
+    invariant sheet.tally.moving + sheet.tally.changing_filters
+      == entries.sum(entry => entry.exposure.start - entry.exposure.picked_at)
     invariant sheet.tally.closed == closed_seconds(weather, span.start, sheet.now)
     invariant every entry in entries { has_open_dome(weather, entry.exposure) }
     invariant every entry in entries { passes_limit_check(scheduler, entry.exposure) }
@@ -135,6 +140,13 @@ pub fn play(
     }
 
     entries.push(expose(scheduler, pick, weather, edit sheet, edit coverage))
+    proof telescope.covers_each_second(
+      scheduler.survey.telescope,
+      scheduler.survey.site,
+      scheduler.targets[pick.field],
+      now.sky.time,
+      pick.seconds(),
+    )
     mount = Mount {
       pointing: scheduler.targets[pick.field],
       stopped_at: sheet.now,
@@ -158,7 +170,9 @@ fn expose(
   claim old sheet.now <= result.exposure.start and result.exposure.end == sheet.now
   claim sheet.span == old sheet.span
   claim sheet.tally.exposing == old sheet.tally.exposing + pick.exposure_seconds
-  claim sheet.tally.closed == old sheet.tally.closed and sheet.tally.idle == old sheet.tally.idle
+  claim sheet.tally.moving == old sheet.tally.moving + pick.move_seconds
+  claim sheet.tally.changing_filters == old sheet.tally.changing_filters + pick.change_seconds
+  claim sheet.tally.closed == old sheet.tally.closed
 
   picked_at = sheet.now
   sheet.spend(:moving, pick.move_seconds)

@@ -38,6 +38,40 @@ pub fn is_as_forecast(target: Direction, now: Sky, seconds: Int, later: Sky) -> 
     and target.degrees_from(later.moon) >= least_moon_distance(target, now.moon, seconds)
 }
 
+// The target is within the limits at each of the `seconds` from `start`, provided that the sky is
+// no worse than its forecast.
+pub spec fn Telescope.stays_within_limits(
+  self,
+  site: Site,
+  target: Direction,
+  start: Int,
+  seconds: Int,
+) -> Bool {
+  opaque
+
+  every second in start..=start + seconds {
+    if site.sky_at(start) returns now
+        and site.sky_at(second) returns seen
+        and is_as_forecast(target, now, seconds, seen) {
+      @is_within_limits(target, seen)
+    }
+  }
+}
+
+pub proof fn covers_each_second(
+  telescope: Telescope,
+  site: Site,
+  target: Direction,
+  start: Second,
+  seconds: Int,
+) {
+  require start + seconds <= Int.max_value()
+
+  claim if site.sky_at(start) returns now and telescope.may_follow(target, now, seconds) {
+    telescope.stays_within_limits(site, target, start, seconds)
+  }
+}
+
 // A second in the years 0 to 9999.
 type SeasonSecond = Second where -62_167_219_200 <= it <= 253_402_300_800
 

@@ -1,5 +1,5 @@
 // What a strategy has gathered so far. The scheduler steers by it, and the report sums it up.
-import ./pairs { PairBook, PairWindow }
+import ./pairs { Pair, PairBook, PairWindow }
 import ./sky { Second }
 
 pub data Exposure {
@@ -25,16 +25,104 @@ pub fn FieldRecord.gaps(self) -> List<Int> {
   List.filled_by(max(@nights.size - 1, 0), at => @nights[at + 1] - @nights[at])
 }
 
+fn FieldRecord.record(edit self, exposure: Exposure, night: Int) -> Second? {
+  claim @exposures == old @exposures + 1
+  claim @pairs == old @pairs + if result is none { 0 } else { 1 }
+  claim @tonight.window == old @tonight.window
+  claim if result is some(first) {
+    (old @tonight).unpaired.has(first)
+      and pairs.is_proper_gap(@tonight.window, first, exposure.start)
+  }
+
+  claim every start in @tonight.unpaired {
+    if start == exposure.start {
+      result is none
+    } else {
+      result != start and (old @tonight).unpaired.has(start)
+    }
+  }
+
+  @exposures += 1
+  @effective_seconds[exposure.filter] += exposure.effective_seconds
+  if @nights.last() != night { @nights.push(night) }
+
+  partner = try @tonight.record(exposure.start)
+  @pairs += 1
+  if @tonight.pairs.size == 1 { @paired_nights += 1 }
+  partner
+}
+
 // These are totals over all fields.
 pub data FilterRecord { exposing_seconds: Int = 0, effective_seconds: F64 = 0.0 }
 
+// What proofs remember of an exposure. If it completed a pair, `partner` is when the pair's first
+// exposure started.
+pub data Visit { night: Int, field: Size, start: Second, end: Second, partner: Second? }
+
+pub spec fn Exposure.visit(self, night: Int, partner: Second?) -> Visit {
+  Visit { night, field: @field, start: @start, end: @end, partner }
+}
+
+spec fn has_first_visit(history: [Visit], night: Int, field: Int, start: Second) -> Bool {
+  any visit in history {
+    visit.night == night and visit.field == field and visit.start == start and visit.partner is none
+  }
+}
+
+pub spec fn share_no_exposure(a: Visit, b: Visit) -> Bool {
+  a_first = a.partner else return true
+  b_first = b.partner else return true
+  pairs.are_apart(
+    Pair { first: a_first, second: a.start },
+    Pair { first: b_first, second: b.start },
+  )
+}
+
+// `history` has every exposure of the season. It exists only for proofs, and takes no memory.
 pub type Coverage {
   pub readonly fields: List<FieldRecord>,
   pub readonly filters: List<FilterRecord>,
+  pub readonly window: PairWindow,
   pub readonly night: Int = 0,
+  latest: Second = Int.min_value(),
+  pub readonly history: ProofOnly<List<Visit>> = proof_only([]),
 }
+  // No exposure belongs to two pairs. No two start in the same second, so a start names just one.
+  claim every j in 0..@history.size {
+    every i in 0..j { share_no_exposure(@history[i], @history[j]) }
+  }
+  claim every j in 0..@history.size {
+    every i in 0..j { @history[i].start < @history[j].start }
+  }
+  // A pair is one field, twice in one night, a proper gap apart.
+  claim every visit in @history {
+    if visit.partner is some(first) {
+      has_first_visit(@history, visit.night, visit.field, first)
+        and pairs.is_proper_gap(@window, first, visit.start)
+    }
+  }
+  // The totals are those of the history.
+  claim every at, field in @fields {
+    field.exposures == @history.count(visit => visit.field == at)
+      and field.pairs == @history.count(visit => visit.field == at and visit.partner is not none)
+  }
+  claim @fields.sum(field => field.exposures) == @history.size
+  claim @fields.sum(field => field.pairs) == @history.count(visit => visit.partner is not none)
+  claim @filters.sum(filter => filter.exposing_seconds)
+    == @history.sum(visit => visit.end - visit.start)
+  // What waits in a field's book is an exposure of that field tonight, and is in no pair yet.
+  claim every at, field in @fields {
+    every start in field.tonight.unpaired {
+      has_first_visit(@history, @night, at, start)
+        and every visit in @history { visit.partner != start }
+    }
+  }
+  claim every field in @fields { field.tonight.window == @window }
+  claim every visit in @history { visit.start <= @latest }
 
 pub fn Coverage.new(field_count: Size, filter_count: Size, window: PairWindow) -> Coverage {
+  claim result.history.is_empty() and result.window == window
+
   untouched = FieldRecord {
     effective_seconds: List.filled(filter_count, 0.0),
     tonight: PairBook(window),
@@ -43,30 +131,32 @@ pub fn Coverage.new(field_count: Size, filter_count: Size, window: PairWindow) -
   Coverage {
     fields: List.filled(field_count, untouched),
     filters: List.filled(filter_count, FilterRecord {}),
+    window,
   }
 }
 
 pub fn Coverage.begin_night(edit self, night: Int) {
   // No pair can reach back to an earlier night.
   claim every field in @fields { field.tonight.unpaired.is_empty() }
+  claim @night == night and @history == old @history and @window == old @window
 
   @night = night
-  for edit field in @fields { field.tonight = PairBook(field.tonight.window) }
+  for edit field in @fields { field.tonight = PairBook(@window) }
 }
 
 // If the exposure completes a pair, this returns when the pair's first exposure started.
 pub fn Coverage.record(edit self, exposure: Exposure) -> Second? {
+  require exposure.start > @latest
+
+  claim @history == old @history + [exposure.visit(@night, result)]
+  claim @night == old @night and @window == old @window
+
+  @latest = exposure.start
   edit filter = @filters[exposure.filter]
   filter.exposing_seconds += exposure.end - exposure.start
   filter.effective_seconds += exposure.effective_seconds
 
-  edit field = @fields[exposure.field]
-  field.exposures += 1
-  field.effective_seconds[exposure.filter] += exposure.effective_seconds
-  if field.nights.last() != @night { field.nights.push(@night) }
-
-  partner = try field.tonight.record(exposure.start)
-  field.pairs += 1
-  if field.tonight.pairs.size == 1 { field.paired_nights += 1 }
+  partner = @fields[exposure.field].record(exposure, @night)
+  @history = proof_only(@history + [exposure.visit(@night, partner)])
   partner
 }

@@ -10,11 +10,11 @@ pub data PairWindow is Json { min_gap_seconds: Seconds, max_gap_seconds: Seconds
 
 pub data Pair { first: Second, second: Second }
 
-spec fn is_proper_gap(window: PairWindow, first: Second, second: Second) -> Bool {
+pub spec fn is_proper_gap(window: PairWindow, first: Second, second: Second) -> Bool {
   first < second and window.min_gap_seconds <= second - first <= window.max_gap_seconds
 }
 
-spec fn are_apart(a: Pair, b: Pair) -> Bool {
+pub spec fn are_apart(a: Pair, b: Pair) -> Bool {
   a.first != b.first and a.first != b.second and a.second != b.first and a.second != b.second
 }
 
@@ -56,6 +56,11 @@ pub fn PairBook.record(edit self, start: Second) -> Second? {
   }
 
   claim every other in @unpaired { other == start or (old @unpaired).has(other) }
+  claim if result is some(first) {
+    is_proper_gap(@window, first, start) and not @unpaired.has(first) and not @unpaired.has(start)
+  }
+
+  claim @window == old @window
 
   partner = @find_partner(start)
   @latest = start

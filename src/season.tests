@@ -70,6 +70,15 @@ fn expect_counted_once(survey: Survey, season: Played) {
 fn expect_sound_pairs(window: PairWindow, season: Played) {
   var unpaired = Map<Second, (time.Date, Size)>(), pairs = 0
   for (date, entry) in season.entries {
+    // No pair is missed, and the earliest exposure that fits is the partner.
+    fitting = unpaired.filter_map((start, place) => {
+      is_in_window =
+        window.min_gap_seconds <= entry.exposure.start - start <= window.max_gap_seconds
+      if is_in_window and place == (date, entry.exposure.field) { start } else { none }
+    })
+
+    expect entry.partner == fitting.min()
+
     if entry.partner is some(first) {
       expect unpaired.swap_remove(first) == (date, entry.exposure.field)
       expect window.min_gap_seconds <= entry.exposure.start - first <= window.max_gap_seconds

@@ -1,5 +1,5 @@
 // Plays one stretch of darkness, from its first second to its last.
-import ./coverage { Coverage, Exposure }
+import ./coverage { Coverage, Exposure, Visit }
 import ./direction { Direction }
 import ./scheduler { Pick, Scheduler, Situation }
 import ./sky { Second }
@@ -21,6 +21,8 @@ pub data Entry {
   conditions: Conditions,
   partner: Second?,  // The start of the exposure whose pair this one completes.
 }
+
+pub spec fn Entry.visit(self, night: Int) -> Visit { @exposure.visit(night, @partner) }
 
 pub data Logbook { tally: Tally = Tally {}, entries: List<Entry> = [] }
 
@@ -85,6 +87,11 @@ pub fn play(
   claim result.tally.moving + result.tally.changing_filters
     == result.entries.sum(entry => entry.exposure.start - entry.exposure.picked_at)
 
+  // The season's coverage gains these exposures and their pairs, and no others.
+  claim coverage.history
+    == old coverage.history + result.entries.map(entry => entry.visit(coverage.night))
+  claim coverage.night == old coverage.night and coverage.window == old coverage.window
+
   // The telescope is idle only when the scheduler has found nothing, and for a minute at most.
   claim before Timesheet.spend(_, activity, seconds) {
     if activity == :idle { seconds <= 60 and last Scheduler.choose returned none }
@@ -100,6 +107,9 @@ pub fn play(
   while sheet.now < span.end {
     invariant every entry in entries { stays_within_limits(scheduler, entry.exposure) }
     invariant sheet.span == span
+    invariant coverage.night == old coverage.night and coverage.window == old coverage.window
+    invariant coverage.history
+      == old coverage.history + entries.map(entry => entry.visit(coverage.night))
     invariant sheet.tally.exposing
       == entries.sum(entry => entry.exposure.end - entry.exposure.start)
     invariant sheet.tally.moving + sheet.tally.changing_filters
@@ -173,6 +183,8 @@ fn expose(
   claim sheet.tally.moving == old sheet.tally.moving + pick.move_seconds
   claim sheet.tally.changing_filters == old sheet.tally.changing_filters + pick.change_seconds
   claim sheet.tally.closed == old sheet.tally.closed
+  claim coverage.history == old coverage.history + [result.visit(coverage.night)]
+  claim coverage.night == old coverage.night and coverage.window == old coverage.window
 
   picked_at = sheet.now
   sheet.spend(:moving, pick.move_seconds)

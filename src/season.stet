@@ -1,6 +1,6 @@
 // Plays all of a survey's nights under one strategy.
 import time
-import ./coverage { Coverage }
+import ./coverage { Coverage, Visit }
 import ./darkness
 import ./direction { Direction }
 import ./night { Entry, Mount }
@@ -31,6 +31,11 @@ pub fn calendar(survey: Survey) -> List<Night> {
 
 pub data Outcome { strategy: Text, tally: Tally, coverage: Coverage }
 
+spec fn is_in_its_night(visit: Visit, nights: [Night]) -> Bool {
+  nights.get(visit.night) is some(own)
+    and any span in own.dark { span.start <= visit.start and visit.end <= span.end }
+}
+
 // Passes each exposure to `on_entry`, with the date of its night, and keeps only the totals.
 pub fn play<E>(
   survey: Survey,
@@ -46,6 +51,14 @@ pub fn play<E>(
     result.tally.total() == nights.sum(each => each.dark.sum(span => span.end - span.start))
   }
 
+  // The exposing seconds are those of the season's exposures, each of which is in the darkness of
+  // the night that it's filed under. The claims of Coverage say the rest about that history.
+  claim if succeeds {
+    result.tally.exposing == result.coverage.history.sum(visit => visit.end - visit.start)
+      and result.coverage.window == survey.pair_window
+      and every visit in result.coverage.history { is_in_its_night(visit, nights) }
+  }
+
   catalog = fields.map(field => Direction.of_degrees(field.ra, field.dec))
   began = nights[0].noon
   var mount = Mount { pointing: survey.site.zenith_at(began), stopped_at: began, filter: 0 }
@@ -53,11 +66,20 @@ pub fn play<E>(
   var coverage = Coverage(fields.size, survey.filters.size, survey.pair_window)
 
   for number, tonight in nights {
+    invariant tally.exposing == coverage.history.sum(visit => visit.end - visit.start)
+    invariant coverage.window == survey.pair_window
+    invariant every visit in coverage.history { is_in_its_night(visit, nights) }
+
     targets = sky.precessed(catalog, tonight.noon)
     scheduler = Scheduler { survey, weights: strategy.weights, targets }
     day = weather.next_day(tonight.noon, tonight.date.month)
     coverage.begin_night(number)
     for span in tonight.dark {
+      invariant tally.exposing == coverage.history.sum(visit => visit.end - visit.start)
+      invariant coverage.window == survey.pair_window
+      invariant every visit in coverage.history { is_in_its_night(visit, nights) }
+      invariant coverage.night == number
+
       log = night.play(scheduler, span, day, edit mount, edit coverage)
       tally.add(log.tally)
       for entry in log.entries { on_entry(tonight.date, entry) }

@@ -1,6 +1,6 @@
 // The table that compares strategies, with a column for each.
 import unicode
-import ./coverage { FieldRecord }
+import ./coverage { Coverage, FieldRecord }
 import ./direction { Direction }
 import ./season { Night, Outcome }
 import ./sky
@@ -69,7 +69,7 @@ fn column(survey: Survey, dark_seconds: Int, rising: [Size], outcome: Outcome) -
   cells
     + depth_cells(survey, rising, outcome)
     + visit_cells(survey, rising, outcome.coverage.fields)
-    + pair_cells(outcome.coverage.fields)
+    + pair_cells(outcome.coverage)
 }
 
 // A field that was never exposed counts as the shallowest, so neglecting one can't flatter a
@@ -117,7 +117,14 @@ fn visit_cells(survey: Survey, rising: [Size], records: [FieldRecord]) -> Column
   ]
 }
 
-fn pair_cells(records: [FieldRecord]) -> Column {
+fn pair_cells(coverage: Coverage) -> Column {
+  // The pairs that are counted are those of the history, where no exposure is in two.
+  claim any (label, cell) in result {
+    label == "  completed"
+      and cell == decimal_with_commas(coverage.history.count(visit => visit.partner is not none))
+  }
+
+  records = coverage.fields
   pairs = records.sum(record => record.pairs)
   paired_nights = records.sum(record => record.paired_nights)
   [

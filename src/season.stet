@@ -36,6 +36,15 @@ spec fn is_in_its_night(visit: Visit, nights: [Night]) -> Bool {
     and any span in own.dark { span.start <= visit.start and visit.end <= span.end }
 }
 
+spec fn is_among(entry: Entry, visits: [Visit]) -> Bool {
+  any visit in visits { visit == entry.visit(visit.night) }
+}
+
+// Claims can't name the calls of a parameter, so `play` makes them all through this.
+fn pass_on<E>(date: time.Date, entry: Entry, on_entry: fn(time.Date, Entry) fails E) {
+  on_entry(date, entry)
+}
+
 // Passes each exposure to `on_entry`, with the date of its night, and keeps only the totals.
 pub fn play<E>(
   survey: Survey,
@@ -59,6 +68,17 @@ pub fn play<E>(
       and every visit in result.coverage.history { is_in_its_night(visit, nights) }
   }
 
+  // What's passed on, which fills the table of exposures, is that history: each exposure once, in
+  // order, and with its own partner.
+  claim if succeeds {
+    pass_on.calls.size == result.coverage.history.size
+      and every pass_on(_, entry, _) returned _ { is_among(entry, result.coverage.history) }
+  }
+
+  claim before pass_on(_, entry, _) {
+    every pass_on(_, earlier, _) returned _ { earlier.exposure.start < entry.exposure.start }
+  }
+
   catalog = fields.map(field => Direction.of_degrees(field.ra, field.dec))
   began = nights[0].noon
   var mount = Mount { pointing: survey.site.zenith_at(began), stopped_at: began, filter: 0 }
@@ -66,6 +86,8 @@ pub fn play<E>(
   var coverage = Coverage(fields.size, survey.filters.size, survey.pair_window)
 
   for number, tonight in nights {
+    invariant pass_on.calls.size == coverage.history.size
+    invariant every pass_on(_, entry, _) returned _ { is_among(entry, coverage.history) }
     invariant tally.exposing == coverage.history.sum(visit => visit.end - visit.start)
     invariant coverage.window == survey.pair_window
     invariant every visit in coverage.history { is_in_its_night(visit, nights) }
@@ -75,14 +97,25 @@ pub fn play<E>(
     day = weather.next_day(tonight.noon, tonight.date.month)
     coverage.begin_night(number)
     for span in tonight.dark {
+      invariant pass_on.calls.size == coverage.history.size
+      invariant every pass_on(_, entry, _) returned _ { is_among(entry, coverage.history) }
       invariant tally.exposing == coverage.history.sum(visit => visit.end - visit.start)
       invariant coverage.window == survey.pair_window
       invariant every visit in coverage.history { is_in_its_night(visit, nights) }
       invariant coverage.night == number
 
+      spec done = coverage.history.size
       log = night.play(scheduler, span, day, edit mount, edit coverage)
       tally.add(log.tally)
-      for entry in log.entries { on_entry(tonight.date, entry) }
+      for at, entry in log.entries {
+        invariant pass_on.calls.size == done + at
+        invariant every pass_on(_, earlier, _) returned _ {
+          is_among(earlier, coverage.history[..done + at])
+        }
+
+        prove coverage.history[done + at] == entry.visit(number)
+        pass_on(tonight.date, entry, on_entry)
+      }
     }
   }
 

@@ -12,9 +12,17 @@ pub const exposures_header = "night,start,field,filter,overhead_seconds,exposure
   + "moon_distance,cloud_loss,zenith_seeing,depth,pairs_with\n"
 
 pub fn exposure_row(survey: Survey, fields: [Field], date: time.Date, entry: Entry) -> Text {
+  row(exposure_cells(survey, fields, date, entry))
+}
+
+fn exposure_cells(survey: Survey, fields: [Field], date: time.Date, entry: Entry) -> List<Text> {
+  // The columns `start` and `pairs_with` name the exposure and its own partner.
+  claim result.size == 12 and result[1] == timestamp(entry.exposure.start)
+  claim if entry.partner is some(first) { result[11] == timestamp(first) } else { result[11] == "" }
+
   exposure = entry.exposure
   filter = survey.filters[exposure.filter]
-  row([
+  [
     "{date}",
     timestamp(exposure.start),
     fields[exposure.field].name,
@@ -27,7 +35,7 @@ pub fn exposure_row(survey: Survey, fields: [Field], date: time.Date, entry: Ent
     (entry.conditions.blur * survey.weather.median_seeing).to_fixed(2),
     magnitude(filter.stacked_depth(exposure.effective_seconds)),
     entry.partner.map(start => timestamp(start)) else "",
-  ])
+  ]
 }
 
 pub fn by_field(survey: Survey, fields: [Field], outcome: Outcome) -> Text {

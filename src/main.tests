@@ -119,6 +119,16 @@ test "--out writes tables that agree with each other, and prints the same report
   })
 }
 
+test "--seed is the seed that's reported and played, with or without --out" with scenarios {
+  with_tool(() => {
+    write_file("seventh", example.replace(`"seed": 1`, `"seed": 7`))
+    expected = run_command("seventh fields --nights 3")
+    expect expected.stdout.lines()[0].ends_with("weather seed 7")
+    expect run_command("survey fields --nights 3 --seed 7") == expected
+    expect run_command("survey fields --nights 3 --seed 7 --out run") == expected
+  })
+}
+
 test "--out never overwrites an input" with scenarios {
   with_tool(() => {
     name = each("time.csv", "deep-fields.csv", "cadence-exposures.csv")
@@ -126,6 +136,11 @@ test "--out never overwrites an input" with scenarios {
     expect run_command("survey {name} --nights 1 --out .")
       == refusal("{name}: --out would overwrite this input")
     expect read_file(name) == three_fields
+
+    write_file(name, example)
+    expect run_command("{name} fields --nights 1 --out .")
+      == refusal("{name}: --out would overwrite this input")
+    expect read_file(name) == example
   })
 }
 

@@ -161,6 +161,7 @@ fn draw_weight(edit rng: random.Rng) -> F64 {
 test "skipping hopeless candidates never changes the choice" (seed: Int) {
   var rng = random.new(seed), survey = small_survey()
   survey.site.latitude = 160.0 * rng.float() - 80.0
+  survey.revisit_nights = 1 + rng.below(5)
   survey.filters[1].share = 0.5 + rng.float()
   targets = scattered_fields(60).map(field => Direction.of_degrees(field.ra, field.dec))
   weights = Weights {

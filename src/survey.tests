@@ -43,3 +43,15 @@ test "a mistake in the fields is named" {
   expect problem_in_fields("name,ra,dec\na,NaN,2\n").contains("ra")
   expect problem_in_fields("name,ra\na,1\n").contains("dec")
 }
+
+test "settings that are left out have the defaults in README.md" {
+  var text: Text = example
+  for setting in [`"seed": 1,`, `"night_sun_altitude": -18,`, `, "share": 2`] {
+    expect text.contains(setting)
+    text = text.replace(setting, "")
+  }
+
+  survey = read_survey(text)
+  expect (survey.seed, survey.night_sun_altitude) == (1, -18.0)
+  expect survey.filters.map(filter => F64(filter.share)) == [1.0, 3.0, 3.0, 1.0]
+}

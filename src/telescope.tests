@@ -35,6 +35,10 @@ test "the moon is kept at a distance, with room for it to move" {
   expect not scope.may_follow(Direction.of_degrees(0.0, 29.9), now, 30)
   expect scope.may_follow(Direction.of_degrees(0.0, 30.1), now, 30)
   expect not scope.may_follow(Direction.of_degrees(0.0, 30.1), now, 3600)
+
+  // The room is a degree an hour, and no more.
+  expect not scope.may_follow(Direction.of_degrees(0.0, 30.99), now, 3600)
+  expect scope.may_follow(Direction.of_degrees(0.0, 31.01), now, 3600)
 }
 
 test "a moon limit of zero allows the moon itself" {
@@ -66,7 +70,7 @@ test "a move costs its slew, rounded up, and its settling" {
   from = Direction.of_degrees(10.0, -20.0)
   expect scope.move_seconds(from, from) == 4
   expect scope.move_seconds(from, Direction.of_degrees(10.0, -30.0)) == 9
-  expect scope.move_seconds(from, Direction.of_degrees(10.0, -30.1)) == 10
+  expect scope.move_seconds(from, Direction.of_degrees(10.0, each(-30.001, -30.1))) == 10
 }
 
 expect scope.change_seconds(1, 1) == 0 and scope.change_seconds(1, 2) == 120

@@ -69,3 +69,38 @@ test "the dome stays as it is until its next change" {
   expect day.next_dome_change(1600) == 1900
   expect day.next_dome_change(1900) == 2200
 }
+
+// No number here is the fixtures' own, so a setting that's ignored will show.
+fn other_climate() -> Climate {
+  Climate {
+    closed_fraction: [0.5],
+    thin_cloud_fraction: 0.8,
+    thin_cloud_max_loss: 3.0,
+    cloud_hours: 1.0,
+    median_seeing: 1.3,
+    seeing_scatter: 0.6,
+    seeing_hours: 0.5,
+  }
+}
+
+test "another climate has its own statistics" {
+  steps = play(other_climate(), 1000)
+  open = steps.filter(step => not step.is_closed)
+  expect share(steps, step => step.is_closed).is_near(0.5, 0.02)
+  expect share(open, step => step.cloud_loss > 0.0).is_near(0.8, 0.02)
+  expect share(open, step => step.cloud_loss > 2.25).is_near(0.2, 0.02)
+  expect share(steps, step => step.blur.ln() > 0.6).is_near(0.159, 0.02)
+
+  // Half an hour apart the correlation is 1/e, so the signs differ acos(1/e) / pi of the time.
+  var changes = 0
+  for at in 6..steps.size {
+    changes += Int((steps[at].blur > 1.0) != (steps[at - 6].blur > 1.0))
+  }
+
+  expect (F64(changes) / F64(steps.size)).is_near(0.38, 0.01)
+}
+
+test "cloud and seeing are independent" {
+  steps = play(other_climate(), 1000)
+  expect share(steps, step => step.is_closed and step.blur > 1.0).is_near(0.25, 0.015)
+}

@@ -27,5 +27,10 @@ expect_text out 'Same-night pairs'
 expect_exit 2 "$PROGRAM" missing "$example/fields.csv"
 expect_text err 'no such file or folder'
 
+if [ -w /dev/full ]; then
+  expect_exit 3 sh -c '"$@" > /dev/full' sh "$PROGRAM" "$example/survey.json" "$example/fields.csv" --nights 1
+  expect_text err 'the report is incomplete'
+fi
+
 expect_exit 0 "$PROGRAM" --help
 expect_text out usage

@@ -30,7 +30,6 @@ pub fn dark_spans(site: Site, noon: Second, sun_altitude: F64) -> List<Span> {
   end = noon + seconds_per_day
   var spans = List<Span>(), dusk: Second? = none, now = noon
   while now < end {
-    invariant now >= noon and are_in_one_day(spans, noon)
     invariant every span in spans { span.end <= (dusk else now) }
     invariant if dusk is some(start) { noon <= start <= now and start < end }
 

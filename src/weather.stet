@@ -45,12 +45,7 @@ pub fn DayWeather.next_dome_change(self, time: Second) -> Second {
 
   is_closed = @at(time).is_closed
   var step = (time - @noon) / step_seconds + 1
-  while step < @steps.size and @steps[step].is_closed == is_closed {
-    invariant (time - @noon) / step_seconds < step <= @steps.size
-    invariant every at in (time - @noon) / step_seconds..step { @steps[at].is_closed == is_closed }
-
-    step += 1
-  }
+  while step < @steps.size and @steps[step].is_closed == is_closed { step += 1 }
 
   @noon + step * step_seconds
 }

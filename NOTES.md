@@ -40,7 +40,7 @@
 - Gaps are pooled over all fields, and include the months when a field is up only by day. The waits
   before a field's first visit and after its last aren't gaps.
 - Percentiles are by nearest rank. Those of depth and of nights seen count a field that was never
-  exposed as the worst, but leave out one that never gets above the limit. With no value, the report
-  has `-` and a table has an empty cell.
+  exposed as the worst, but leave out one that doesn't get above the limit on any date of the season.
+  With no value, the report has `-` and a table has an empty cell.
 - An unknown name in the survey is an error, but extra columns in the fields are ignored.
 - `--out` replaces tables of the same names, one at a time, and refuses to replace an input.

@@ -64,21 +64,39 @@ sum. A weight that's left out is 0.
 ## What's proved, and what's tested
 
 **Proved**
-- The seconds counted as exposing, moving, changing filters, idle and closed add up to exactly the
-  season's dark seconds, and the exposing seconds are those of the exposures. Finding dusk and dawn,
-  and the split among the other four, are only tested.
-- Within a stretch of darkness, every exposure lies inside it, and ends before the next is picked.
-- Among one field's exposures on one night, none belongs to two pairs, and each pair's gap is in the
-  window. Filing each exposure under its field and night, and counting the pairs, are only tested.
+- **Time.** The seconds counted as exposing, moving, changing filters, idle and closed add up to
+  exactly the season's dark seconds, and no second is in two stretches of darkness. The season's
+  exposing seconds are those of its exposures, and each exposure lies in its own night's darkness.
+  Finding dusk and dawn is only tested.
+- **Within a stretch of darkness,** each exposure ends before the next is picked, and the dome is open
+  from the pick to the end. The closed seconds are exactly the weather's. The moving and changing
+  seconds together are those from each pick to its start. An idle wait follows a search that found
+  nothing, and lasts a minute at most. The scheduler is given the real sky and weather of a second.
+  Adding up these four kinds of time separately over the season is only tested.
+- **Pairs.** In the whole season, no exposure belongs to two pairs, and each pair is one field, twice
+  in one night, a proper gap apart. The report's completed pairs are exactly those. Each exposure is
+  handed to the table once, in order, and its `pairs_with` cell is its own partner's start. Turning
+  times into text, laying out the cells, and that no pair is missed, are only tested.
 
-**Checked on every pick:** the field stays above the altitude limit and away from the moon, from the
-pick to the end of its exposure. It's proved that no exposure is taken without passing that check.
-The astronomy in the check is only tested.
+**Proved on a condition:** at each second from a pick to the end of its exposure, the field is above
+the altitude limit, to within 0.00001 degrees of rounding, and far enough from the moon. The
+scheduler checks this on every pick, against a forecast of the field's lowest altitude and the moon's
+nearest approach, and it's proved that no exposure skips that check. The condition is that the sky is
+never worse than the forecast. That is only tested: on generated sites, dates and fields, and at every
+second of the tests' seasons. So is working out a field's direction from its `ra` and `dec`.
+
+**Checked on every exposure:** it starts later than the one before, even across nights. The proof
+about pairs relies on that, and the program would stop if it were false.
 
 **Only tested**
-- The positions of the sun, moon and stars, against published values. test/audit.py also checks every
-  exposure of a run with formulas of its own, and slow/decade.py does that for ten years.
-- That moves and filter changes are paid for, and that nothing is exposed with the dome closed.
-- That the best-scoring field is picked, against a plain search.
+- The positions of the sun, moon and stars, against published values.
+- Depths, against cases worked out by hand.
+- That moves and filter changes are paid for in full, and that each night has its month's weather.
+  Whole seasons are compared, exposure by exposure, with a plain version.
+- That the best-scoring field is picked, and that one is found if there is one, against a plain search.
 - That the weather has the statistics that were given, and is the same for every strategy.
-- Depths, the report, the tables and the reading of input.
+- The rest of the report and the tables, and the reading of input.
+
+test/audit.py works out a real run's altitudes, moon distances, depths, gaps, pairs and report again,
+with formulas of its own. test/other_site.py does that for a survey with different settings, and
+slow/decade.py for ten years.

@@ -82,8 +82,9 @@ sum. A weight that's left out is 0.
 the altitude limit, to within 0.00001 degrees of rounding, and far enough from the moon. The
 scheduler checks this on every pick, against a forecast of the field's lowest altitude and the moon's
 nearest approach, and it's proved that no exposure skips that check. The condition is that the sky is
-never worse than the forecast. That is only tested: on generated sites, dates and fields, and at every
-second of the tests' seasons. So is working out a field's direction from its `ra` and `dec`.
+never worse than the forecast. That is only tested, on generated sites, dates and fields, and so is
+working out a field's direction from its `ra` and `dec`. The tests' seasons also check both limits
+directly, at every second of every exposure.
 
 **Checked on every exposure:** it starts later than the one before, even across nights. The proof
 about pairs relies on that, and the program would stop if it were false.

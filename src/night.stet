@@ -150,18 +150,18 @@ pub fn play(
     }
 
     entries.push(expose(scheduler, pick, weather, edit sheet, edit coverage))
-    proof telescope.covers_each_second(
-      scheduler.survey.telescope,
-      scheduler.survey.site,
-      scheduler.targets[pick.field],
-      now.sky.time,
-      pick.seconds(),
-    )
     mount = Mount {
       pointing: scheduler.targets[pick.field],
       stopped_at: sheet.now,
       filter: pick.filter,
     }
+
+    // The check that the pick passed covers each second up to the exposure's end.
+    spec seconds = pick.move_seconds + pick.change_seconds + pick.exposure_seconds
+    prove seconds <= Int.max_value() and now.sky.time + seconds <= Int.max_value()
+    proof telescope.covers_each_second(
+      scheduler.survey.telescope, scheduler.survey.site, mount.pointing, now.sky.time, seconds,
+    )
   }
 
   Logbook { tally: sheet.tally, entries }

@@ -150,3 +150,16 @@ test "a folder that can't be made is a failure to write" with scenarios {
     expect (result.exit_code, result.stdout) == (3, "")
   })
 }
+
+test "a field that's always too low doesn't move the percentiles that leave it out" with scenarios {
+  with_tool(() => {
+    write_file("southern", "name,ra,dec\nCDFS,53.1,-28.1\nCOSMOS,150.1,2.2\n")
+    percentiles = ["fields", "southern"].map(fields => {
+      report = run_command("survey {fields} --nights 3").stdout
+      Text(report.lines().filter(line => line.contains("percentile  ")).join("\n"))
+    })
+
+    expect percentiles[0].contains("g, 10th percentile")
+    expect percentiles[0] == percentiles[1]
+  })
+}

@@ -1,4 +1,5 @@
 // These tests audit whole seasons from their exposures, and compare them with a plain version.
+import ./coverage { Exposure }
 import ./fixtures { balanced, scattered_fields, small_survey }
 import ./numbers { Fraction }
 import ./pairs { PairWindow }
@@ -218,6 +219,42 @@ test "strategies share their weather, and a season repeats exactly" {
   expect first.entries != other.entries
   expect first.outcome.tally.closed == other.outcome.tally.closed
   expect first.entries == played(small_survey(), fields, balanced).entries
+}
+
+// What the telescope does can't depend on a field that it could never take, wherever that's listed.
+test "fields that are always too low change nothing about the others" (
+  seed: Int,
+  positions: [u8; 3],
+  levels: [Level; 7],
+) {
+  survey = Survey { ..small_survey(), nights: 2, seed }
+  weights = Weights {
+    depth: F64(levels[0]),
+    evenness: F64(levels[1]),
+    revisit: F64(levels[2]),
+    pair: F64(levels[3]),
+    filter_share: F64(levels[4]),
+    move: F64(levels[5]),
+    filter_change: F64(levels[6]),
+  }
+
+  // From this site, a field is high enough up to a declination of 29.76.
+  reachable = scattered_fields(30).filter(field => field.dec < 29.0)
+  var padded = copy reachable
+  for at, position in positions {
+    north = Field { name: "north{at}", ra: F64(position), dec: 30.0 + 30.0 * F64(at) }
+    padded.insert(Int(position) % (padded.size + 1), north)
+  }
+
+  alone = played(survey, reachable, weights)
+  among = played(survey, padded, weights)
+  expect among.outcome.tally == alone.outcome.tally
+  expect among.entries.size == alone.entries.size
+  for at, (date, entry) in alone.entries {
+    field = padded.find(reachable[entry.exposure.field]) else panic("no field was removed")
+    expect among.entries[at]
+      == (date, Entry { ..entry, exposure: Exposure { ..entry.exposure, field } })
+  }
 }
 
 test "a night is closed as often as the month of its evening says" {

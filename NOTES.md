@@ -42,5 +42,6 @@
 - Percentiles are by nearest rank. Those of depth and of nights seen count a field that was never
   exposed as the worst, but leave out one that doesn't get above the limit on any date of the season.
   With no value, the report has `-` and a table has an empty cell.
+- A field that's always too low changes nothing about the others, but counts as never visited.
 - An unknown name in the survey is an error, but extra columns in the fields are ignored.
 - `--out` replaces tables of the same names, one at a time, and refuses to replace an input.

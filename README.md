@@ -52,7 +52,7 @@ sum. A weight that's left out is 0.
 | Weight | What it multiplies |
 |-|-|
 | `depth` | What an exposure would add to the stack now, as a multiple of what it would add with the field at its highest, in a clear, dark sky with median seeing. |
-| `evenness` | How shallow the field is in this filter, beside the average field, from -1 to 1. |
+| `evenness` | How shallow the field is in this filter, beside the average field, from -1 to 1. The average leaves out fields that are always too low. |
 | `revisit` | The nights since the field was seen, divided by `revisit_nights`, up to 2. A field that's never been seen has 2. |
 | `pair` | 1 if the field is due for a pair's second exposure, both now and when that would start. |
 | `filter_share` | The hours by which the filter is behind its share. |

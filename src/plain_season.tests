@@ -15,8 +15,21 @@ import ./weather { Weather }
 
 pub data Played { outcome: Outcome, entries: List<(time.Date, Entry)> }
 
+// A field is highest when it crosses the meridian, as far from the zenith as its declination is
+// from the latitude.
+fn ever_rises(survey: Survey, field: Field) -> Bool {
+  for number in 0..survey.nights {
+    noon = darkness.noon_of(survey.site, survey.date_of(number))
+    dec = sky.precessed([Direction.of_degrees(field.ra, field.dec)], noon)[0].z.asin().to_degrees()
+    if 90.0 - (dec - survey.site.latitude).abs() >= survey.telescope.min_altitude { return true }
+  }
+
+  false
+}
+
 pub fn play(survey: Survey, fields: [Field], weights: Weights) -> Played {
   site = survey.site
+  rising_count = fields.count(field => ever_rises(survey, field))
   var weather = Weather(survey.weather, survey.seed), tally = Tally {}
   var coverage = Coverage(fields.size, survey.filters.size, survey.pair_window)
   var entries = List<(time.Date, Entry)>()
@@ -28,6 +41,7 @@ pub fn play(survey: Survey, fields: [Field], weights: Weights) -> Played {
     noon = darkness.noon_of(site, date)
     day = weather.next_day(noon, date.month)
     targets = sky.precessed(fields.map(field => Direction.of_degrees(field.ra, field.dec)), noon)
+    scheduler = Scheduler { survey, weights, targets, rising_count }
     coverage.begin_night(number)
 
     for span in darkness.dark_spans(site, noon, survey.night_sun_altitude) {
@@ -49,7 +63,7 @@ pub fn play(survey: Survey, fields: [Field], weights: Weights) -> Played {
           deadline,
         }
 
-        pick = Scheduler { survey, weights, targets }.choose(situation, coverage) else {
+        pick = scheduler.choose(situation, coverage) else {
           tally.idle += min(60, deadline - now)
           now += min(60, deadline - now)
           continue

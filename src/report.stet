@@ -1,9 +1,7 @@
 // The table that compares strategies, with a column for each.
 import unicode
 import ./coverage { Coverage, FieldRecord }
-import ./direction { Direction }
 import ./season { Night, Outcome }
-import ./sky
 import ./survey { Field, Survey }
 import ./timesheet { Activity }
 
@@ -19,7 +17,7 @@ pub fn render(survey: Survey, fields: [Field], nights: [Night], outcomes: [Outco
   var text = "{nights.size.with_noun("night", "nights")} from {survey.first_night}, "
     + "with {(F64(dark_seconds) / 3600.0).to_fixed(1)} dark hours and weather seed {survey.seed}\n"
 
-  rising = rising_fields(survey, fields, nights)
+  rising = season.rising_fields(survey, fields, nights)
   text.add(fields.size.with_noun("field", "fields"))
   if rising.size < fields.size {
     text.add(", with {fields.size - rising.size} always too low and left out of the percentiles")
@@ -35,27 +33,6 @@ pub fn render(survey: Survey, fields: [Field], nights: [Night], outcomes: [Outco
   alignments =
     List.filled_by(columns.size + 1, at => if at == 0 { unicode.Align.left } else { :right })
   "{text}\n\n{unicode.format_table(rows, alignments)}"
-}
-
-// Returns the positions of the fields that ever get above the altitude limit. Precession can carry
-// a field across the limit during the season, so this looks at every night.
-fn rising_fields(survey: Survey, fields: [Field], nights: [Night]) -> List<Size> {
-  catalog = fields.map(field => Direction.of_degrees(field.ra, field.dec))
-  limit = survey.telescope.min_altitude.to_radians().sin()
-  var rises = List.filled(fields.size, false)
-  for night in nights {
-    zenith = survey.site.zenith_at(night.noon)
-    for at, target in sky.precessed(catalog, night.noon) {
-      if sky.highest_sine(target, zenith) >= limit { rises[at] = true }
-    }
-  }
-
-  var rising = List<Size>()
-  for at, does_rise in rises {
-    if does_rise { rising.push(at) }
-  }
-
-  rising
 }
 
 fn column(survey: Survey, dark_seconds: Int, rising: [Size], outcome: Outcome) -> Column {

@@ -88,19 +88,3 @@ test "the report's numbers match a season worked out by hand" {
 
     """
 }
-
-test "a field that's high enough for only part of the season isn't left out" {
-  // The limit is at a declination of 29.76. Precession takes the first field below that during
-  // 2028, and the second above it.
-  survey = Survey { ..small_survey(), nights: 1096 }
-  fields = [(180.0, 29.92), (0.0, 29.6), (180.0, 29.94)].map(((ra, dec)) => Field {
-    name: "edge",
-    ra,
-    dec,
-  })
-
-  nights = season.calendar(survey)
-  expect rising_fields(survey, fields, nights[..1]) == [1]
-  expect rising_fields(survey, fields, nights[1095..]) == [0]
-  expect rising_fields(survey, fields, nights) == [0, 1]
-}

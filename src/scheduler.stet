@@ -10,8 +10,13 @@ import ./weather { Conditions }
 // A field that's this many revisit times overdue is as urgent as any can be.
 const max_urgency = 2.0
 
-// A strategy on one night. `targets` has each field's direction on that date.
-pub data Scheduler { survey: read Survey, weights: Weights, targets: [Direction] }
+// A strategy on one night.
+pub data Scheduler {
+  survey: read Survey,
+  weights: Weights,
+  targets: [Direction],  // Each field's direction on that date.
+  rising_count: Size,    // How many of them get above the altitude limit during the season.
+}
 
 // `deadline` is when the dome closes or the night ends.
 pub data Situation {
@@ -56,7 +61,7 @@ fn score(weights: Weights, merits: Merits) -> F64 {
 // The part of a choice that depends only on the filter.
 data FilterOutlook {
   ceiling: QualityCeiling,
-  average_depth: F64,  // A field's effective seconds.
+  average_depth: F64,  // In effective seconds, of the fields that rise.
   exposure_seconds: F64,
   hours_behind: F64,
   change_seconds: F64,
@@ -171,7 +176,7 @@ fn Scheduler.priced(self, field: Size, filter: Size, now: Situation) -> Pick {
 fn Scheduler.outlook(self, filter: Size, now: Situation, coverage: Coverage) -> FilterOutlook {
   FilterOutlook {
     ceiling: @survey.filters[filter].quality_ceiling(now.sky, now.conditions),
-    average_depth: coverage.filters[filter].effective_seconds / F64(coverage.fields.size),
+    average_depth: coverage.filters[filter].effective_seconds / F64(max(@rising_count, 1)),
     exposure_seconds: F64(@survey.filters[filter].exposure_seconds),
     hours_behind: @hours_behind(filter, coverage),
     change_seconds: F64(@survey.telescope.change_seconds(now.filter, filter)),

@@ -41,7 +41,7 @@ fn pick_for(
 ) -> Pick? {
   survey = small_survey()
   targets = [on_equator(40.0), on_equator(-10.0), on_equator(65.0)]
-  Scheduler { survey, weights, targets }.choose(now, coverage)
+  Scheduler { survey, weights, targets, rising_count: 3 }.choose(now, coverage)
 }
 
 test "a tie goes to the first field and filter, and the pick has its price" {
@@ -110,7 +110,7 @@ test "an exposure has to end by the deadline" {
 
 // Scores every candidate in full, as README.md describes it.
 fn plain_choice(scheduler: Scheduler, now: Situation, coverage: Coverage) -> Pick? {
-  Scheduler { survey, weights, targets } = scheduler
+  Scheduler { survey, weights, targets, rising_count } = scheduler
   var best: Pick? = none, best_score = -F64.infinity()
   for field, target in targets {
     record = coverage.fields[field]
@@ -122,7 +122,7 @@ fn plain_choice(scheduler: Scheduler, now: Situation, coverage: Coverage) -> Pic
       if not survey.telescope.may_follow(target, now.sky, seconds) { continue }
 
       own = record.effective_seconds[index]
-      average = coverage.fields.sum(other => other.effective_seconds[index]) / F64(targets.size)
+      average = coverage.fields.sum(other => other.effective_seconds[index]) / F64(rising_count)
       waited = record.nights.last().map(last => coverage.night - last) else 1_000_000
       is_due =
         record.tonight.is_due(now.sky.time) and record.tonight.is_due(now.sky.time + move + change)
@@ -174,7 +174,7 @@ test "skipping hopeless candidates never changes the choice" (seed: Int) {
     filter_change: draw_weight(edit rng),
   }
 
-  scheduler = Scheduler { survey, weights, targets }
+  scheduler = Scheduler { survey, weights, targets, rising_count: 1 + rng.below(targets.size) }
   var coverage = Coverage(targets.size, 2, survey.pair_window), time = rng.below(2_000_000_000)
   for step in 0..80 {
     if step % 10 == 0 { coverage.begin_night(step / 10) }

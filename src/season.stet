@@ -29,6 +29,27 @@ pub fn calendar(survey: Survey) -> List<Night> {
   })
 }
 
+// Returns the positions of the fields that ever get above the altitude limit. Precession can carry
+// a field across the limit during the season, so this looks at every night.
+pub fn rising_fields(survey: Survey, fields: [Field], nights: [Night]) -> List<Size> {
+  catalog = fields.map(field => Direction.of_degrees(field.ra, field.dec))
+  limit = survey.telescope.min_altitude.to_radians().sin()
+  var rises = List.filled(fields.size, false)
+  for tonight in nights {
+    zenith = survey.site.zenith_at(tonight.noon)
+    for at, target in sky.precessed(catalog, tonight.noon) {
+      if sky.highest_sine(target, zenith) >= limit { rises[at] = true }
+    }
+  }
+
+  var rising = List<Size>()
+  for at, does_rise in rises {
+    if does_rise { rising.push(at) }
+  }
+
+  rising
+}
+
 pub data Outcome { strategy: Text, tally: Tally, coverage: Coverage }
 
 spec fn is_in_its_night(visit: Visit, nights: [Night]) -> Bool {
@@ -80,6 +101,7 @@ pub fn play<E>(
   }
 
   catalog = fields.map(field => Direction.of_degrees(field.ra, field.dec))
+  rising_count = rising_fields(survey, fields, nights).size
   began = nights[0].noon
   var mount = Mount { pointing: survey.site.zenith_at(began), stopped_at: began, filter: 0 }
   var weather = Weather(survey.weather, survey.seed), tally = Tally {}
@@ -93,7 +115,7 @@ pub fn play<E>(
     invariant every visit in coverage.history { is_in_its_night(visit, nights) }
 
     targets = sky.precessed(catalog, tonight.noon)
-    scheduler = Scheduler { survey, weights: strategy.weights, targets }
+    scheduler = Scheduler { survey, weights: strategy.weights, targets, rising_count }
     day = weather.next_day(tonight.noon, tonight.date.month)
     coverage.begin_night(number)
     for span in tonight.dark {

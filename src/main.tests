@@ -1,6 +1,8 @@
 // These tests run the real main on a simulated machine.
 import csv
-import server/scenarios { CommandResult, read_file, run_command, start_command, write_file }
+import server/scenarios {
+  CommandResult, read_file, remove_file, run_command, start_command, write_file,
+}
 
 const example: Str = embed "../example/survey.json"
 const three_fields = "name,ra,dec\nCDFS,53.1,-28.1\nCOSMOS,150.1,2.2\nPolaris,38,89.3\n"
@@ -161,5 +163,31 @@ test "a field that's always too low doesn't move the percentiles that leave it o
 
     expect percentiles[0].contains("g, 10th percentile")
     expect percentiles[0] == percentiles[1]
+  })
+}
+
+// Two strategies, with exposures so long that the tables are short.
+fn write_brief_survey() {
+  text = example.lines().filter(line => not line.contains(`"cadence"`)).join("\n")
+  write_file("brief", text.replace(`"exposure_seconds": 90`, `"exposure_seconds": 3000`))
+}
+
+fn tables_in(folder: Str) -> List<Text?> {
+  ["deep-exposures", "deep-fields", "balanced-exposures", "balanced-fields", "time"].map(
+    name => read_file("{folder}/{name}.csv")
+  )
+}
+
+test "a run that can't write one strategy's table leaves the earlier run's alone" with scenarios {
+  with_tool(() => {
+    write_brief_survey()
+    expect run_command("brief fields --nights 1 --out run").exit_code == 0
+    remove_file("run/balanced-fields.csv")
+    write_file("run/balanced-fields.csv/in-the-way", "")
+    earlier = tables_in("run")
+
+    expect run_command("brief fields --nights 2 --seed 2 --out run")
+      == CommandResult { exit_code: 3, stderr: "skysim: run/balanced-fields.csv: it's a folder\n" }
+    expect tables_in("run") == earlier
   })
 }

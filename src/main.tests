@@ -191,3 +191,36 @@ test "a run that can't write one strategy's table leaves the earlier run's alone
     expect tables_in("run") == earlier
   })
 }
+
+test "whatever fails, a folder's tables are from one run, and all there if time.csv is"
+    with scenarios {
+  with_tool(() => {
+    write_brief_survey()
+    second = "brief fields --nights 2 --seed 2 --out"
+    expect run_command("{second} expected").exit_code == 0
+    expect run_command("brief fields --nights 1 --out run").exit_code == 0
+    earlier = tables_in("run")
+    later = tables_in("expected")
+    for at, table in earlier { expect table != later[at] }
+
+    result = simulate(() => run_command("{second} run"))
+    left = tables_in("run")
+    expect [earlier, later].any(whole => left.all(table => table is none or whole.has(table)))
+    if read_file("run/time.csv") is not none { expect not left.has(none) }
+    if result.exit_code == 0 { expect left == later }
+
+    // Nothing that's left behind gets in the way of the next run.
+    expect run_command("{second} run").exit_code == 0
+    expect tables_in("run") == later
+  })
+}
+
+test "two runs into one folder leave the tables of one of them" with scenarios {
+  with_tool(() => {
+    write_brief_survey()
+    scenarios.check_concurrent(
+      "brief fields --nights 1 --out run",
+      "brief fields --nights 2 --seed 2 --out run",
+    )
+  })
+}

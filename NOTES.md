@@ -44,4 +44,6 @@
   With no value, the report has `-` and a table has an empty cell.
 - A field that's always too low changes nothing about the others, but counts as never visited.
 - An unknown name in the survey is an error, but extra columns in the fields are ignored.
-- `--out` replaces tables of the same names, one at a time, and refuses to replace an input.
+- `--out` refuses to replace an input. It replaces tables of the same names only when all the new
+  ones are written, so it needs room for both. A failure or a kill during that last moment can leave
+  some missing, `time.csv` among them, but never old beside new. A second run waits for the folder.

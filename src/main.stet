@@ -5,6 +5,7 @@ import cli
 import cores
 import io
 import system
+import ./drafts { draft_of }
 import ./report
 import ./season { Night, Outcome }
 import ./survey { BadInput, Field, Nights, Strategy, Survey }
@@ -38,25 +39,30 @@ fn exposures_file(strategy: Strategy) -> Text { "{strategy.name}-exposures.csv" 
 
 fn fields_file(strategy: Strategy) -> Text { "{strategy.name}-fields.csv" }
 
-fn refuse_to_overwrite(input: cli.File, folder: Path, plan: Survey) {
+// The seconds come first, so their table is there only if all the others are.
+fn table_files(plan: Survey) -> List<Text> {
   var names: List<Text> = [time_file]
   for strategy in plan.strategies {
     names.extend([exposures_file(strategy), fields_file(strategy)])
   }
 
-  for name in names {
-    if io.is_same_file(input.path(), "{folder}/{name}") {
+  names
+}
+
+fn refuse_to_overwrite(input: cli.File, folder: Path, plan: Survey) {
+  for name in table_files(plan) {
+    if io.is_same_file(input.path(), "{folder}/{name}")
+        or io.is_same_file(input.path(), "{folder}/{draft_of(name)}") {
       fail Failure.bad_input("{input.text()}: --out would overwrite this input")
     }
   }
 }
 
 // Exposures are written as they're taken, since a season can have millions.
-fn play_into(folder: Path, plan: Survey, fields: [Field], nights: [Night]) -> List<Outcome> {
-  io.make_folders(folder)
+fn play_into_drafts(folder: Path, plan: Survey, fields: [Field], nights: [Night]) -> List<Outcome> {
   outcomes = cores.map(plan.strategies, strategy => {
     var played: Outcome? = none
-    io.save_with("{folder}/{exposures_file(strategy)}", add => {
+    io.save_with("{folder}/{draft_of(exposures_file(strategy))}", add => {
       add(tables.exposures_header)
       played = season.play(plan, fields, nights, strategy, (date, entry) => {
         add(tables.exposure_row(plan, fields, date, entry))
@@ -64,11 +70,11 @@ fn play_into(folder: Path, plan: Survey, fields: [Field], nights: [Night]) -> Li
     })
 
     outcome = played else panic("the save succeeded, so the season was played")
-    io.save("{folder}/{fields_file(strategy)}", tables.by_field(plan, fields, outcome))
+    io.save("{folder}/{draft_of(fields_file(strategy))}", tables.by_field(plan, fields, outcome))
     outcome
   })
 
-  io.save("{folder}/{time_file}", tables.seconds_by_strategy(nights, outcomes))
+  io.save("{folder}/{draft_of(time_file)}", tables.seconds_by_strategy(nights, outcomes))
   outcomes
 }
 
@@ -80,7 +86,9 @@ fn run(options: Options) {
     {
       refuse_to_overwrite(options.survey, out.path(), plan)
       refuse_to_overwrite(options.fields, out.path(), plan)
-      play_into(out.path(), plan, fields, nights)
+      drafts.replace_together(out.path(), table_files(plan), folder => {
+        play_into_drafts(folder, plan, fields, nights)
+      })
     } catch io.Error(e) {
       fail Failure.write_failed(e.unquoted())
     }

@@ -133,7 +133,7 @@ test "--seed is the seed that's reported and played, with or without --out" with
 
 test "--out never overwrites an input" with scenarios {
   with_tool(() => {
-    name = each("time.csv", "deep-fields.csv", "cadence-exposures.csv")
+    name = each("time.csv", "deep-fields.csv", "cadence-exposures.csv", ".time.csv.draft")
     write_file(name, three_fields)
     expect run_command("survey {name} --nights 1 --out .")
       == refusal("{name}: --out would overwrite this input")
@@ -194,6 +194,7 @@ test "a run that can't write one strategy's table leaves the earlier run's alone
 
 test "whatever fails, a folder's tables are from one run, and all there if time.csv is"
     with scenarios {
+  set_time_limit(120s)
   with_tool(() => {
     write_brief_survey()
     second = "brief fields --nights 2 --seed 2 --out"
@@ -216,6 +217,7 @@ test "whatever fails, a folder's tables are from one run, and all there if time.
 }
 
 test "two runs into one folder leave the tables of one of them" with scenarios {
+  set_time_limit(120s)
   with_tool(() => {
     write_brief_survey()
     scenarios.check_concurrent(

@@ -32,5 +32,16 @@ if [ -w /dev/full ]; then
   expect_text err 'the report is incomplete'
 fi
 
+# A table that's replaced keeps its permissions, and neither a run nor a failed one leaves a draft.
+expect_exit 0 "$PROGRAM" "$example/survey.json" "$example/fields.csv" --nights 1 --out tables
+chmod 640 tables/deep-exposures.csv
+expect_exit 0 "$PROGRAM" "$example/survey.json" "$example/fields.csv" --nights 2 --out tables
+ls -lA tables > before
+grep -q '^-rw-r-----.* deep-exposures.csv$' before || { echo "the mode changed: $(cat before)"; exit 1; }
+[ "$(ls -A tables)" = "$(ls tables)" ] || { echo "a draft was left: $(cat before)"; exit 1; }
+expect_exit 3 sh -c 'trap "" XFSZ; ulimit -f 100; "$@"' sh \
+  "$PROGRAM" "$example/survey.json" "$example/fields.csv" --nights 20 --out tables
+ls -lA tables | diff before -
+
 expect_exit 0 "$PROGRAM" --help
 expect_text out usage

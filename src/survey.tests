@@ -36,6 +36,11 @@ test "fields are found by their columns' names" {
     == [Field { name: "CDFS", ra: 53.1, dec: -28.1 }]
 }
 
+test "extra columns are ignored even if they share a name" {
+  expect read_fields("name,ra,error,dec,error\nCDFS,53.1,0.1,-28.1,0.2\n")
+    == [Field { name: "CDFS", ra: 53.1, dec: -28.1 }]
+}
+
 test "a mistake in the fields is named" {
   expect problem_in_fields("name,ra,dec\n") == "there are no fields"
   expect problem_in_fields("name,ra,dec\na,1,2\na,3,4\n") == "two fields are named a"

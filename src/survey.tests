@@ -41,6 +41,36 @@ test "extra columns are ignored even if they share a name" {
     == [Field { name: "CDFS", ra: 53.1, dec: -28.1 }]
 }
 
+table Heading | text: Str | is_needed: Bool {
+  error       | "error"   | false
+  spaced      | " error " | false
+  capitals    | "RA"      | false
+  empty       | ""        | false
+  needed      | "ra"      | true
+  spaced_need | " dec "   | true
+  quoted_need | `"name"`  | true
+}
+
+test "added columns change nothing, unless they make a needed one ambiguous" (
+  added: List<(Heading, u8)>,
+  has_byte_order_mark: Bool,
+) {
+  var header: List<Text> = ["name", "ra", "dec"], row: List<Text> = ["CDFS", "53.1", "-28.1"]
+  for (heading, position) in added {
+    at = Int(position) % (header.size + 1)
+    header.insert(at, heading.text)
+    row.insert(at, "7")
+  }
+
+  mark = if has_byte_order_mark { "\u{feff}" } else { "" }
+  text = "{mark}{header.join(",")}\n{row.join(",")}\n"
+  if added.any(((heading, _)) => heading.is_needed) {
+    expect problem_in_fields(text).contains("two columns")
+  } else {
+    expect read_fields(text) == [Field { name: "CDFS", ra: 53.1, dec: -28.1 }]
+  }
+}
+
 test "a mistake in the fields is named" {
   expect problem_in_fields("name,ra,dec\n") == "there are no fields"
   expect problem_in_fields("name,ra,dec\na,1,2\na,3,4\n") == "two fields are named a"

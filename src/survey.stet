@@ -85,9 +85,26 @@ pub fn Survey.date_of(self, night: Int) -> time.Date {
   @first_night.plus_days(night) else panic("the season's end was checked when it was read")
 }
 
+// Extra columns may share a name, since they're ignored, but a field's own may not.
+fn decode_fields(text: Str) -> List<Field> {
+  var header = csv.reader(text, ',')
+  _ = header.next()
+  for name in csv.column_names<Field>() {
+    if header.row.count(heading => heading.trim() == name) > 1 {
+      fail BadInput { message: "two columns are named {name}" }
+    }
+  }
+
+  options = csv.Options { header_rules: csv.HeaderRules { duplicate_names: :first } }
+  csv.decode_with<Field>(text, options, records: csv.RecordOptions { trim_cells: true })
+}
+
 pub fn read_fields(text: Str) -> List<Field> {
-  fields = csv.decode<Field>(text, ',', csv.RecordOptions { trim_cells: true }) catch e {
-    fail BadInput { message: "{e}" }
+  fields = decode_fields(text) catch e {
+    fail match e {
+      BadInput(bad) => bad
+      else => BadInput { message: "{e}" }
+    }
   }
 
   if fields.is_empty() { fail BadInput { message: "there are no fields" } }

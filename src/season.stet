@@ -89,6 +89,12 @@ pub fn play<E>(
       and every visit in result.coverage.history { is_in_its_night(visit, nights) }
   }
 
+  // A night keeps to its scheduler's limits, so those have to be the survey's own, at its own site.
+  claim before night.play(given, _, _, _, _) {
+    identical(given.survey.telescope, survey.telescope)
+      and identical(given.survey.site, survey.site)
+  }
+
   // What's passed on, which fills the table of exposures, is that history: each exposure once, in
   // order, and with its own partner.
   claim if succeeds {

@@ -8,6 +8,20 @@
   between the survey's shortest and longest gap apart, both included.
 - **What is a gap between visits?** The number of nights from one night on which a field was exposed
   to the next. Repeats within a night are measured by pairs instead.
+- **Should a neglected field count against the gaps?** It doesn't, since it has none. In a year of the
+  example, a strategy with no weights visits 14 fields and has 99% of its gaps on time, against 90%
+  for `cadence`. Only the rows under Visits show it. The waits before a field's first visit and after
+  its last could be counted instead.
+- **Should twilight brighten the sky?** The spec names only weather and moonlight, so it doesn't. With
+  `night_sun_altitude` at 0, an exposure at sunset is as deep as one at midnight. Settings well above
+  -18 could be refused, or the glow modeled.
+- **Should a field that's up only by day count in the percentiles?** It does, as the worst. So a short
+  season's 10th percentiles say little: in 30 nights of the example, they're all `-` or 0. Such fields
+  could be left out, like those that are always too low.
+- **Should far-off dates be refused?** Any year from 0 to 9998 is played with no warning, though the
+  positions are meant for about 1800 to 2200.
+- **Should `--out` remove the tables of strategies that the survey no longer has?** It leaves them,
+  since it can't tell them from the user's own files. `time.csv` lists the latest run's strategies.
 
 ## Rules that must always hold
 1. The telescope is never sent to a field that's below the altitude limit or too near the moon.
@@ -16,7 +30,7 @@
 4. The telescope does one thing at a time, pays for every move and filter change, and never exposes
    in daylight or with the dome closed.
 5. The comparison is fair: every strategy gets the same nights and the same weather, and the same
-   input gives the same report.
+   input gives the same report. One run's tables replace another's together.
 
 ## Other rules
 - A night is the darkness between one local mean noon and the next, and has the first noon's date.
@@ -35,7 +49,8 @@
 - A slew follows a great circle at constant speed, and is rounded up to a second. Every exposure pays
   for settling, even on the same field, so a camera's readout belongs in `settle_seconds`.
 - An exposure's depth, and its altitude, moon distance and weather in the table, are those at its
-  middle. Noise comes only from the sky, and moonlight is equally bright in every filter.
+  middle. Noise comes only from the sky, which has no twilight, and moonlight is equally bright in
+  every filter.
 - An exposure pairs with the earliest unpaired one that fits, and pairs are never rearranged.
 - Gaps are pooled over all fields, and include the months when a field is up only by day. The waits
   before a field's first visit and after its last aren't gaps.
@@ -43,7 +58,8 @@
   exposed as the worst, but leave out one that doesn't get above the limit on any date of the season.
   With no value, the report has `-` and a table has an empty cell.
 - A field that's always too low changes nothing about the others, but counts as never visited.
-- An unknown name in the survey is an error, but extra columns in the fields are ignored.
+- An unknown name in the survey is an error, but extra columns in the fields are ignored. A second
+  `name`, `ra` or `dec` column is an error.
 - `--out` refuses to replace an input. It replaces tables of the same names only when all the new
   ones are written, so it needs room for both. A failure or a kill during that last moment can leave
   some missing, `time.csv` among them, but never old beside new. A second run waits for the folder.

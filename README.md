@@ -25,20 +25,22 @@ its rows:
 Ten years of 30-second exposures, over 2,600 fields in six filters, take about six minutes.
 
 `--out` also writes each strategy's seconds to `time.csv`, each field's depths, gaps and pairs to
-`STRATEGY-fields.csv`, and every exposure to `STRATEGY-exposures.csv`. The exit code is 2 for bad
-input, and 3 if output couldn't be written.
+`STRATEGY-fields.csv`, and every exposure to `STRATEGY-exposures.csv`. A run that fails or is stopped
+never leaves its tables mixed with those that it was replacing. The exit code is 2 for bad input, and
+3 if output couldn't be written.
 
 ## The input
 
 The fields are a CSV file with the columns `name`, `ra` and `dec`, in J2000 degrees. The survey is
-JSON, so start from [the example](example/survey.json). Angles are in degrees.
+JSON, so start from [the example](example/survey.json). Angles are in degrees, and seconds are whole
+numbers.
 
 | Setting | Meaning |
 |-|-|
 | `first_night`, `nights` | The date of the first evening, and the length of the season. |
 | `seed` | Chooses the weather, which every strategy shares. The default is 1. |
 | `site` | `latitude` and `longitude`. North and east are positive. |
-| `night_sun_altitude` | It's night while the sun is below this. The default is -18. |
+| `night_sun_altitude` | It's night while the sun is below this. The default is -18. Twilight's glow isn't modeled, so a higher setting overstates depth. |
 | `telescope` | The two limits, `min_altitude` and `min_moon_distance`. A move takes its angle at `slew_degrees_per_second`, plus `settle_seconds`. A change of filter then takes `filter_change_seconds`. |
 | `filters` | Each has a `name`, `exposure_seconds`, and the `depth` in magnitudes that one exposure reaches at the zenith, in a clear, dark sky with median seeing. `sky_brightness` is that sky's magnitude per square arcsecond, and `extinction` is magnitudes per airmass. `share` is the filter's relative share of the exposing time, 1 by default. |
 | `weather` | The dome is shut for `closed_fraction` of the time, which is a list of one number, or twelve for the months. Of the rest, `thin_cloud_fraction` loses up to `thin_cloud_max_loss` magnitudes. `median_seeing` is in arcseconds, and `seeing_scatter` is the standard deviation of its natural logarithm. `cloud_hours` and `seeing_hours` are correlation times. |
@@ -71,20 +73,20 @@ sum. A weight that's left out is 0.
 - **Within a stretch of darkness,** each exposure ends before the next is picked, and the dome is open
   from the pick to the end. The closed seconds are exactly the weather's. The moving and changing
   seconds together are those from each pick to its start. An idle wait follows a search that found
-  nothing, and lasts a minute at most. The scheduler is given the real sky and weather of a second.
-  Adding up these four kinds of time separately over the season is only tested.
+  nothing, and lasts a minute at most. The season's totals of moving, changing, idle and closed
+  seconds are proved as a sum, and each one alone is only tested.
 - **Pairs.** In the whole season, no exposure belongs to two pairs, and each pair is one field, twice
-  in one night, a proper gap apart. The report's completed pairs are exactly those. Each exposure is
-  handed to the table once, in order, and its `pairs_with` cell is its own partner's start. Turning
-  times into text, laying out the cells, and that no pair is missed, are only tested.
+  in one night, a proper gap apart. The report's completed pairs are exactly those. An exposure's
+  `pairs_with` cell is its own partner's start. That the table gets one row for each exposure, that
+  times and cells are printed properly, and that no pair is missed, are only tested.
 
 **Proved on a condition:** at each second from a pick to the end of its exposure, the field is above
 the altitude limit, to within 0.00001 degrees of rounding, and far enough from the moon. The
 scheduler checks this on every pick, against a forecast of the field's lowest altitude and the moon's
-nearest approach, and it's proved that no exposure skips that check. The condition is that the sky is
-never worse than the forecast. That is only tested, on generated sites, dates and fields, and so is
-working out a field's direction from its `ra` and `dec`. The tests' seasons also check both limits
-directly, at every second of every exposure.
+nearest approach, and it's proved that no exposure skips that check, and that it uses the survey's own
+limits and site. The condition is that the sky is never worse than the forecast. That is only tested,
+on generated sites, dates and fields, and so is working out a field's direction from its `ra` and
+`dec`. The tests' seasons also check both limits directly, at every second of every exposure.
 
 **Checked on every exposure:** it starts later than the one before, even across nights. The proof
 about pairs relies on that, and the program would stop if it were false.
@@ -96,6 +98,8 @@ about pairs relies on that, and the program would stop if it were false.
   Whole seasons are compared, exposure by exposure, with a plain version.
 - That the best-scoring field is picked, and that one is found if there is one, against a plain search.
 - That the weather has the statistics that were given, and is the same for every strategy.
+- That fields which are always too low change nothing about the others.
+- That tables are replaced together, through kills, power cuts, disk failures and a second run.
 - The rest of the report and the tables, and the reading of input.
 
 test/audit.py works out a real run's altitudes, moon distances, depths, gaps, pairs and report again,

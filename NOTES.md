@@ -1,17 +1,6 @@
 # Notes
 
 ## Open questions about the spec
-- **Does the moon's limit apply while the moon is down?** The spec says "never", so it does.
-- **Is a field judged only at the moment it's picked?** It has to stay within both limits from then
-  until its exposure ends, which is the stricter reading.
-- **What is a pair?** Two exposures of one field on one night, in any filters, whose starts are
-  between the survey's shortest and longest gap apart, both included.
-- **What is a gap between visits?** The number of nights from one night on which a field was exposed
-  to the next. Repeats within a night are measured by pairs instead.
-- **Should a neglected field count against the gaps?** It doesn't, since it has none. In a year of the
-  example, a strategy with no weights visits 14 fields and has 99% of its gaps on time, against 90%
-  for `cadence`. Only the rows under Visits show it. The waits before a field's first visit and after
-  its last could be counted instead.
 - **Should twilight brighten the sky?** The spec names only weather and moonlight, so it doesn't. With
   `night_sun_altitude` at 0, an exposure at sunset is as deep as one at midnight. Settings well above
   -18 could be refused, or the glow modeled.
@@ -20,8 +9,6 @@
   could be left out, like those that are always too low.
 - **Should far-off dates be refused?** Any year from 0 to 9998 is played with no warning, though the
   positions are meant for about 1800 to 2200.
-- **Should `--out` remove the tables of strategies that the survey no longer has?** It leaves them,
-  since it can't tell them from the user's own files. `time.csv` lists the latest run's strategies.
 
 ## Rules that must always hold
 1. The telescope is never sent to a field that's below the altitude limit or too near the moon.
@@ -31,13 +18,20 @@
    in daylight or with the dome closed.
 5. The comparison is fair: every strategy gets the same nights and the same weather, and the same
    input gives the same report. One run's tables replace another's together.
+6. A field is up and up to date on every night when it's exposed, and is never up to date on more
+   nights than it's up.
+7. The nights when a field is up are the same for every strategy and every weather seed, so skipping
+   a field can't raise either `up to date` row.
+8. Judging the fields changes no exposure: the scheduler doesn't steer by the nights when they're up.
 
 ## Other rules
 - A night is the darkness between one local mean noon and the next, and has the first noon's date.
   That holds in a polar winter too, so no pair spans a noon.
 - Altitudes leave out refraction. Positions are meant for dates within a century or two of 2000, where
   the moon's is good to about 0.1 degrees. A season has to end before the year 9999.
-- The moon's limit allows for the moon moving a degree an hour, so it's a little wider than was asked.
+- A field has to stay within both limits from when it's picked until its exposure ends.
+- The moon's limit applies while the moon is down too. It allows for the moon moving a degree an
+  hour, so it's a little wider than was asked.
 - Cloud and seeing are the same all over the sky, are independent, and change every five minutes.
 - The scheduler knows when the dome will close, and starts nothing that closing or dawn would cut
   short. The seconds left over are idle. It knows nothing else of the weather to come.
@@ -51,9 +45,17 @@
 - An exposure's depth, and its altitude, moon distance and weather in the table, are those at its
   middle. Noise comes only from the sky, which has no twilight, and moonlight is equally bright in
   every filter.
+- A pair is two exposures of one field on one night, in any filters, whose starts are between the
+  survey's shortest and longest gap apart, both included.
 - An exposure pairs with the earliest unpaired one that fits, and pairs are never rearranged.
-- Gaps are pooled over all fields, and include the months when a field is up only by day. The waits
-  before a field's first visit and after its last aren't gaps.
+- A gap is the number of nights from one night on which a field was exposed to the next. Gaps are
+  pooled over all fields, and include the months when a field is up only by day. The waits before a
+  field's first visit and after its last aren't gaps, so a neglected field has none.
+- A field is up on a night if it's at or above the altitude limit at some second of that night's
+  darkness, whatever the weather and the moon, and even if that's too brief for an exposure. Rounding
+  of 0.00001 degrees goes in the field's favor, so that one which is exactly at the limit is up.
+- It's up to date on a night when it's up, and was exposed on that night or in the `revisit_nights` − 1
+  nights before, whether or not it was up on those between. Nothing was exposed before the season.
 - Percentiles are by nearest rank. Those of depth and of nights seen count a field that was never
   exposed as the worst, but leave out one that doesn't get above the limit on any date of the season.
   With no value, the report has `-` and a table has an empty cell.
@@ -63,3 +65,5 @@
 - `--out` refuses to replace an input. It replaces tables of the same names only when all the new
   ones are written, so it needs room for both. A failure or a kill during that last moment can leave
   some missing, `time.csv` among them, but never old beside new. A second run waits for the folder.
+- `--out` leaves the tables of strategies that the survey no longer has, since it can't tell them
+  from the user's own files. `time.csv` lists the latest run's strategies.

@@ -7,6 +7,7 @@ import ./plain_season { Played }
 import ./sky { Site }
 import ./survey { Weights }
 import ./telescope { Telescope }
+import ./visibility
 import ./weather { Climate, Monthly }
 
 fn played(survey: Survey, fields: [Field], weights: Weights) -> Played {
@@ -116,6 +117,13 @@ fn expect_totals(survey: Survey, season: Played) {
   }
 }
 
+fn expect_up_when_exposed(survey: Survey, fields: [Field], season: Played) {
+  is_up = visibility.of_fields(survey.site, survey.telescope, fields, calendar(survey))
+  for field, record in season.outcome.coverage.fields {
+    for night in record.nights { expect is_up[field][night] }
+  }
+}
+
 fn expect_plain(survey: Survey, fields: [Field], weights: Weights, season: Played) {
   plain = plain_season.play(survey, fields, weights)
   expect season.entries.size == plain.entries.size
@@ -130,6 +138,7 @@ fn audit(survey: Survey, weights: Weights) -> Played {
   expect_counted_once(survey, season)
   expect_sound_pairs(survey.pair_window, season)
   expect_totals(survey, season)
+  expect_up_when_exposed(survey, fields, season)
   expect_plain(survey, fields, weights, season)
   season
 }
@@ -235,6 +244,23 @@ test "a field that's high enough for only part of the season isn't left out" {
   expect rising_fields(survey, fields, nights[..1]) == [1]
   expect rising_fields(survey, fields, nights[1095..]) == [0]
   expect rising_fields(survey, fields, nights) == [0, 1]
+}
+
+test "a field that's exactly at the limit is up, since rounding may let it be exposed" {
+  // At the pole an altitude is a declination, and on this date there's no precession.
+  survey = Survey {
+    ..small_survey(),
+    first_night: time.Date { year: 2000, month: 1, day: 1 },
+    nights: 1,
+    site: Site { latitude: 90.0, longitude: 0.0 },
+    telescope: Telescope { ..fixtures.scope, min_altitude: each(0.0, 30.0, 47.3, 90.0) },
+  }
+
+  dec = F64(survey.telescope.min_altitude)
+  fields = List.filled_by(36, at => Field { name: "f{at}", ra: 10.0 * F64(at), dec })
+  expect played(survey, fields, balanced).entries.size > 0
+  expect visibility.of_fields(survey.site, survey.telescope, fields, calendar(survey))
+    == List.filled(36, List.filled(1, true))
 }
 
 // What the telescope does can't depend on a field that it could never take, wherever that's listed.

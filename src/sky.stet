@@ -46,6 +46,13 @@ pub fn highest_sine(target: Direction, zenith: Direction) -> F64 {
   target.z * zenith.z + target.distance_from_axis() * zenith.distance_from_axis()
 }
 
+// Returns how long it is until a target is next at its highest.
+pub fn seconds_to_meridian(target: Direction, zenith: Direction) -> F64 {
+  along = target.x * zenith.x + target.y * zenith.y
+  ahead = target.y * zenith.x - target.x * zenith.y
+  ahead.atan2(along).to_degrees().floor_mod(360.0) / turn_rate
+}
+
 // Returns the moon's phase angle, which is 0 degrees when it's full and 180 when it's new.
 pub fn Sky.moon_phase(self) -> F64 { 180.0 - @moon.degrees_from(@sun) }
 

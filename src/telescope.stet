@@ -19,6 +19,9 @@ pub data Telescope is Json {
 // Two ways of working out one altitude can differ by this many degrees, near the zenith.
 const rounding_degrees = 1e-5
 
+// Returns the sine of the altitude limit, less what rounding might take from a target that's at it.
+pub fn Telescope.lowest_sine(self) -> F64 { (@min_altitude - rounding_degrees).to_radians().sin() }
+
 // The spec's rule, for one second: the target is high enough, and far enough from the moon.
 pub fn Telescope.is_within_limits(self, target: Direction, seen: Sky) -> Bool {
   claim never panics  // A proof that calls this has to know that it returns.

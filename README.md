@@ -24,10 +24,16 @@ its rows:
 
 Ten years of 30-second exposures, over 2,600 fields in six filters, take about six minutes.
 
-`--out` also writes each strategy's seconds to `time.csv`, each field's depths, gaps and pairs to
-`STRATEGY-fields.csv`, and every exposure to `STRATEGY-exposures.csv`. A run that fails or is stopped
-never leaves its tables mixed with those that it was replacing. The exit code is 2 for bad input, and
-3 if output couldn't be written.
+A neglected field has no gaps, so read the gaps beside the `up to date` rows, which say how much of
+the sky is kept under watch. A field is *up* on a night if it's at or above the altitude limit at some
+second of the darkness, whatever the weather and the moon. It's *up to date* if it's also been exposed
+in the last `revisit_nights` nights, counting that one. `all fields` is the share of all the fields'
+nights up that were up to date, and `10th percentile` ranks each field's own share.
+
+`--out` also writes each strategy's seconds to `time.csv`, each field's depths, gaps, pairs, and nights
+up and up to date to `STRATEGY-fields.csv`, and every exposure to `STRATEGY-exposures.csv`. A run that
+fails or is stopped never leaves its tables mixed with those that it was replacing. The exit code is 2
+for bad input, and 3 if output couldn't be written.
 
 ## The input
 

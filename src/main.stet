@@ -10,6 +10,7 @@ import ./report
 import ./season { Night, Outcome }
 import ./survey { BadInput, Field, Nights, Strategy, Survey }
 import ./tables
+import ./visibility { Visibility }
 
 // Plays a sky survey's nights under each of its strategies, and compares them by image depth, gaps
 // between visits and same-night pairs.
@@ -59,7 +60,13 @@ fn refuse_to_overwrite(input: cli.File, folder: Path, plan: Survey) {
 }
 
 // Exposures are written as they're taken, since a season can have millions.
-fn play_into_drafts(folder: Path, plan: Survey, fields: [Field], nights: [Night]) -> List<Outcome> {
+fn play_into_drafts(
+  folder: Path,
+  plan: Survey,
+  fields: [Field],
+  nights: [Night],
+  visible: [Visibility],
+) -> List<Outcome> {
   outcomes = cores.map(plan.strategies, strategy => {
     var played: Outcome? = none
     io.save_with("{folder}/{draft_of(exposures_file(strategy))}", add => {
@@ -70,7 +77,10 @@ fn play_into_drafts(folder: Path, plan: Survey, fields: [Field], nights: [Night]
     })
 
     outcome = played else panic("the save succeeded, so the season was played")
-    io.save("{folder}/{draft_of(fields_file(strategy))}", tables.by_field(plan, fields, outcome))
+    io.save(
+      "{folder}/{draft_of(fields_file(strategy))}",
+      tables.by_field(plan, fields, visible, outcome),
+    )
     outcome
   })
 
@@ -82,12 +92,13 @@ fn run(options: Options) {
   plan = read_input(options.survey, text => survey.read_survey(text, options.nights, options.seed))
   fields = read_input(options.fields, text => survey.read_fields(text))
   nights = season.calendar(plan)
+  visible = visibility.of_fields(plan.site, plan.telescope, fields, nights)
   outcomes = if options.out is some(out) {
     {
       refuse_to_overwrite(options.survey, out.path(), plan)
       refuse_to_overwrite(options.fields, out.path(), plan)
       drafts.replace_together(out.path(), table_files(plan), folder => {
-        play_into_drafts(folder, plan, fields, nights)
+        play_into_drafts(folder, plan, fields, nights, visible)
       })
     } catch io.Error(e) {
       fail Failure.write_failed(e.unquoted())
@@ -99,7 +110,7 @@ fn run(options: Options) {
     )
   }
 
-  io.with_stdout(add => add(report.render(plan, fields, nights, outcomes))) catch e {
+  io.with_stdout(add => add(report.render(plan, fields, nights, visible, outcomes))) catch e {
     fail Failure.write_failed("the report is incomplete: {e.unquoted()}")
   }
 }

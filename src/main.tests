@@ -110,7 +110,7 @@ test "--out writes tables that agree with each other, and prints the same report
       expect number(spent[3]) + number(spent[4]) == exposures.sum(row => number(row[4]))
 
       fields = table_rows("new/run/{spent[0]}-fields.csv")
-      expect fields[2].join(",") == "Polaris,38,89.3,0,0,,,0,,,,"
+      expect fields[2].join(",") == "Polaris,38,89.3,0,0,,,0,0,0,,,,"
       for field in fields[..2] {
         own = exposures.filter(row => row[2] == field[0])
         expect number(field[3]) == own.size > 0
@@ -224,5 +224,163 @@ test "two runs into one folder leave the tables of one of them" with scenarios {
       "brief fields --nights 1 --out run",
       "brief fields --nights 2 --seed 2 --out run",
     )
+  })
+}
+
+// One filter and steady weather. With no weights, `first` takes the first field that it may.
+const steady = """
+  \{
+    "first_night": "2027-01-01", "nights": 10, "revisit_nights": 3,
+    "site": \{"latitude": -30, "longitude": -70},
+    "telescope": \{"min_altitude": 30, "min_moon_distance": 30, "slew_degrees_per_second": 2,
+      "settle_seconds": 5, "filter_change_seconds": 120},
+    "filters": [\{"name": "r", "exposure_seconds": 1800, "depth": 24, "sky_brightness": 21.2,
+      "extinction": 0.12}],
+    "weather": \{"closed_fraction": [0], "thin_cloud_fraction": 0, "thin_cloud_max_loss": 0,
+      "cloud_hours": 6, "median_seeing": 0.8, "seeing_scatter": 0, "seeing_hours": 3},
+    "pair_window": \{"min_gap_seconds": 1200, "max_gap_seconds": 3600},
+    "strategies": [\{"name": "first", "weights": \{}}, \{"name": "cadence", "weights": \{"revisit": 1}}]
+  }
+  """
+
+// Each change replaces some text of the steady survey. `fields` has the rows of the fields' file.
+fn run_steady(changes: [(Str, Str)], fields: Str, options: Str = "") -> CommandResult {
+  var text: Text = steady
+  for (was, now) in changes {
+    expect text.contains(was)
+    text = text.replace(was, now)
+  }
+
+  write_file("steady", text)
+  write_file("listed", "name,ra,dec\n{fields}\n")
+  run_command("steady listed {options}".trim())
+}
+
+fn printed(stdout: Str) -> CommandResult { CommandResult { exit_code: 0, stdout } }
+
+test "neglected fields count against being up to date, though every gap is on time" with scenarios {
+  with_tool(() => {
+    expect run_steady([], "a,105,-50\nb,110,-45\nc,100,-40\nd,115,-35") == printed("""
+      10 nights from 2027-01-01, with 68.5 dark hours and weather seed 1
+      4 fields
+
+                                       first  cadence
+      Share of the dark time
+        exposing                       94.9%    94.9%
+        moving                          0.4%     0.5%
+        changing filters                0.0%     0.0%
+        idle                            4.7%     4.6%
+        closed                          0.0%     0.0%
+
+      Stacked depth, in magnitudes
+        r, median field                    -    25.09
+        r, 10th percentile                 -    24.97
+        r, share of exposing          100.0%   100.0%
+
+      Visits
+        exposures                        130      130
+        fields never visited               3        0
+        nights seen, median field          0       10
+        nights seen, 10th percentile       0       10
+        up to date, all fields         25.0%   100.0%
+        up to date, 10th percentile     0.0%   100.0%
+
+      Gaps between visits, in nights
+        median                             1        1
+        90th percentile                    1        1
+        longest                            1        1
+        3 or fewer                    100.0%   100.0%
+
+      Same-night pairs
+        completed                         60       40
+        exposures in a pair            92.3%    61.5%
+        a field's nights with a pair  100.0%    25.0%
+
+      """)
+  })
+}
+
+// One field sets during these 40 nights, one rises, and the moon passes the third.
+const changing_fields = "setting,6,-30\nrising,263.25,-30\nmoonlit,120,27"
+
+const forty_nights: [(Str, Str); 2] = [
+  ("2027-01-01", "2027-01-10"),
+  (`"nights": 10, "revisit_nights": 3`, `"nights": 40, "revisit_nights": 2`),
+]
+
+test "a field is judged on the nights when it's up, even if the moon is in the way" with scenarios {
+  with_tool(() => {
+    expect run_steady(forty_nights, changing_fields) == printed("""
+      40 nights from 2027-01-10, with 300.4 dark hours and weather seed 1
+      3 fields
+
+                                       first  cadence
+      Share of the dark time
+        exposing                       32.5%    32.5%
+        moving                          0.3%     0.3%
+        changing filters                0.0%     0.0%
+        idle                           67.3%    67.3%
+        closed                          0.0%     0.0%
+
+      Stacked depth, in magnitudes
+        r, median field                24.77    24.77
+        r, 10th percentile             24.49    24.49
+        r, share of exposing          100.0%   100.0%
+
+      Visits
+        exposures                        195      195
+        fields never visited               0        0
+        nights seen, median field         11       11
+        nights seen, 10th percentile      10       10
+        up to date, all fields         75.3%    75.3%
+        up to date, 10th percentile    55.0%    55.0%
+
+      Gaps between visits, in nights
+        median                             1        1
+        90th percentile                    1        1
+        longest                            4        4
+        2 or fewer                     98.1%    98.1%
+
+      Same-night pairs
+        completed                         74       74
+        exposures in a pair            75.9%    75.9%
+        a field's nights with a pair   74.5%    74.5%
+
+      """)
+  })
+}
+
+test "the table of fields has the nights up and up to date, after the pairs" with scenarios {
+  with_tool(() => {
+    expect run_steady(forty_nights, changing_fields, "--out run").exit_code == 0
+    for strategy in ["first", "cadence"] {
+      path = "run/{strategy}-fields.csv"
+      expect read_file(path) is some(text)
+        and text.lines()[0].ends_with(",pairs,nights_up,nights_up_to_date,depth_r")
+      expect table_rows(path).map(row => row[8..10].join(" ")) == ["20 11", "17 11", "40 36"]
+    }
+  })
+}
+
+test "the nights up don't depend on the strategy, the weather or the moon" (
+  seed: Int,
+  is_cloudy: Bool,
+  is_moon_avoided: Bool,
+) with scenarios {
+  set_time_limit(120s)
+  changes = [
+    forty_nights[0],
+    forty_nights[1],
+    ("[0]", if is_cloudy { "[0.7]" } else { "[0.2]" }),
+    (`distance": 30`, if is_moon_avoided { `distance": 120` } else { `distance": 0` }),
+  ]
+
+  with_tool(() => {
+    expect run_steady(changes, changing_fields, "--seed={seed} --out run").exit_code == 0
+    for strategy in ["first", "cadence"] {
+      rows = table_rows("run/{strategy}-fields.csv")
+      expect rows.map(row => row[8]) == ["20", "17", "40"]
+      for row in rows { expect number(row[4]) <= number(row[9]) <= number(row[8]) }
+    }
   })
 }

@@ -4,13 +4,21 @@ import ./coverage { Coverage, FieldRecord }
 import ./season { Night, Outcome }
 import ./survey { Field, Survey }
 import ./timesheet { Activity }
+import ./upkeep { Upkeep }
+import ./visibility { Visibility }
 
 const no_value = "-"
 
 // One strategy's cells, each with the label of its row.
 type Column = List<(Text, Text)>
 
-pub fn render(survey: Survey, fields: [Field], nights: [Night], outcomes: [Outcome]) -> Text {
+pub fn render(
+  survey: Survey,
+  fields: [Field],
+  nights: [Night],
+  visible: [Visibility],
+  outcomes: [Outcome],
+) -> Text {
   require not outcomes.is_empty()
 
   dark_seconds = nights.sum(night => night.seconds())
@@ -23,7 +31,7 @@ pub fn render(survey: Survey, fields: [Field], nights: [Night], outcomes: [Outco
     text.add(", with {fields.size - rising.size} always too low and left out of the percentiles")
   }
 
-  columns = outcomes.map(outcome => column(survey, dark_seconds, rising, outcome))
+  columns = outcomes.map(outcome => column(survey, dark_seconds, rising, visible, outcome))
   rows = List.filled_by(columns[0].size, row => {
     var cells: List<Text> = [columns[0][row].0]
     for each in columns { cells.push(each[row].1) }
@@ -35,7 +43,13 @@ pub fn render(survey: Survey, fields: [Field], nights: [Night], outcomes: [Outco
   "{text}\n\n{unicode.format_table(rows, alignments)}"
 }
 
-fn column(survey: Survey, dark_seconds: Int, rising: [Size], outcome: Outcome) -> Column {
+fn column(
+  survey: Survey,
+  dark_seconds: Int,
+  rising: [Size],
+  visible: [Visibility],
+  outcome: Outcome,
+) -> Column {
   var cells: Column = [("", outcome.strategy), ("Share of the dark time", "")]
   for activity in Activity.all {
     cells.push(
@@ -45,7 +59,9 @@ fn column(survey: Survey, dark_seconds: Int, rising: [Size], outcome: Outcome) -
 
   cells
     + depth_cells(survey, rising, outcome)
-    + visit_cells(survey, rising, outcome.coverage.fields)
+    + visit_cells(rising, outcome.coverage.fields)
+    + upkeep_cells(upkeep.of_fields(visible, outcome.coverage, survey.revisit_nights))
+    + gap_cells(survey, outcome.coverage.fields)
     + pair_cells(outcome.coverage)
 }
 
@@ -74,10 +90,8 @@ fn depth_cells(survey: Survey, rising: [Size], outcome: Outcome) -> Column {
   cells
 }
 
-fn visit_cells(survey: Survey, rising: [Size], records: [FieldRecord]) -> Column {
+fn visit_cells(rising: [Size], records: [FieldRecord]) -> Column {
   nights = rising.map(field => records[field].nights.size).sorted()
-  gaps = records.flat_map(record => record.gaps()).sorted()
-  on_time = gaps.count(gap => gap <= survey.revisit_nights)
   [
     ("", ""),
     ("Visits", ""),
@@ -85,6 +99,27 @@ fn visit_cells(survey: Survey, rising: [Size], records: [FieldRecord]) -> Column
     ("  fields never visited", count(records.count(record => record.exposures == 0))),
     ("  nights seen, median field", count(percentile(nights, 50))),
     ("  nights seen, 10th percentile", count(percentile(nights, 10))),
+  ]
+}
+
+fn upkeep_cells(fields: [Upkeep]) -> Column {
+  up = fields.sum(field => field.nights_up)
+  up_to_date = fields.sum(field => field.nights_up_to_date)
+  worst_first = fields
+    .filter(field => field.nights_up > 0)
+    .sorted_by(field => F64(field.nights_up_to_date) / F64(field.nights_up))
+  tenth =
+    percentile(worst_first, 10).map(field => percent(field.nights_up_to_date, field.nights_up))
+  [
+    ("  up to date, all fields", percent(up_to_date, up)),
+    ("  up to date, 10th percentile", tenth else no_value),
+  ]
+}
+
+fn gap_cells(survey: Survey, records: [FieldRecord]) -> Column {
+  gaps = records.flat_map(record => record.gaps()).sorted()
+  on_time = gaps.count(gap => gap <= survey.revisit_nights)
+  [
     ("", ""),
     ("Gaps between visits, in nights", ""),
     ("  median", count(percentile(gaps, 50))),

@@ -49,7 +49,12 @@ test "the report's numbers match a season worked out by hand" {
     coverage: Coverage(4, 2, survey.pair_window),
   }
 
-  expect render(survey, fields, [night], [busy(), lazy]) == """
+  // The first field is up to date on nights 0 to 3 and 8, and the second on nights 1 to 5.
+  visible = ["uuuuuuuuu", "uuuuuu---", "-------uu", "---------"].map(
+    nights => nights.bytes.map(letter => letter == 'u')
+  )
+
+  expect render(survey, fields, [night], visible, [busy(), lazy]) == """
     1 night from 2027-01-10, with 2.0 dark hours and weather seed 1
     4 fields, with 1 always too low and left out of the percentiles
 
@@ -74,6 +79,8 @@ test "the report's numbers match a season worked out by hand" {
       fields never visited               2      4
       nights seen, median field          2      0
       nights seen, 10th percentile       0      0
+      up to date, all fields         58.8%   0.0%
+      up to date, 10th percentile     0.0%   0.0%
 
     Gaps between visits, in nights
       median                             3      -
@@ -87,4 +94,16 @@ test "the report's numbers match a season worked out by hand" {
       a field's nights with a pair   20.0%      -
 
     """
+}
+
+test "fields are ranked by their share of nights up to date, and pooled by their nights" {
+  // Of eleven fields that are up, the second worst is the 10th percentile.
+  fields = List.filled(8, Upkeep { nights_up: 1, nights_up_to_date: 1 })
+    + [(0, 0), (30, 10), (4, 2), (50, 5)].map(((nights_up, nights_up_to_date)) => Upkeep {
+      nights_up,
+      nights_up_to_date,
+    })
+
+  expect upkeep_cells(fields).map(((_, cell)) => cell) == ["27.2%", "33.3%"]
+  expect upkeep_cells([Upkeep {}]).map(((_, cell)) => cell) == ["-", "-"]
 }

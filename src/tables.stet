@@ -7,6 +7,8 @@ import ./season { Night, Outcome }
 import ./sky { Second }
 import ./survey { Field, Survey }
 import ./timesheet { Activity }
+import ./upkeep
+import ./visibility { Visibility }
 
 pub const exposures_header = "night,start,field,filter,overhead_seconds,exposure_seconds,altitude,"
   + "moon_distance,cloud_loss,zenith_seeing,depth,pairs_with\n"
@@ -38,11 +40,13 @@ fn exposure_cells(survey: Survey, fields: [Field], date: time.Date, entry: Entry
   ]
 }
 
-pub fn by_field(survey: Survey, fields: [Field], outcome: Outcome) -> Text {
+pub fn by_field(survey: Survey, fields: [Field], visible: [Visibility], outcome: Outcome) -> Text {
   header: List<Text> = [
-    "field", "ra", "dec", "exposures", "nights", "median_gap", "longest_gap", "pairs",
+    "field", "ra", "dec", "exposures", "nights", "median_gap", "longest_gap", "pairs", "nights_up",
+    "nights_up_to_date",
   ]
   var text = row(header + survey.filters.map(filter => "depth_{filter.name}"))
+  kept = upkeep.of_fields(visible, outcome.coverage, survey.revisit_nights)
   for at, field in fields {
     record = outcome.coverage.fields[at]
     gaps = record.gaps().sorted()
@@ -55,6 +59,8 @@ pub fn by_field(survey: Survey, fields: [Field], outcome: Outcome) -> Text {
       report.percentile(gaps, 50).map(gap => "{gap}") else "",
       gaps.last().map(gap => "{gap}") else "",
       "{record.pairs}",
+      "{kept[at].nights_up}",
+      "{kept[at].nights_up_to_date}",
     ]
     for index, filter in survey.filters {
       cells.push(magnitude(filter.stacked_depth(record.effective_seconds[index])))

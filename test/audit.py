@@ -114,6 +114,7 @@ class Visits:
 
     def __init__(self):
         self.exposures, self.pairs, self.nights, self.paired_nights = 0, 0, set(), set()
+        self.up, self.up_to_date = None, None  # From the table of fields, once that's been checked.
         self.stacks = Counter()  # For each filter, the sum of the squared signal to noise.
 
     def add(self, row, night):
@@ -127,6 +128,31 @@ class Visits:
     def gaps(self):
         nights = sorted(self.nights)
         return sorted(later - earlier for earlier, later in zip(nights, nights[1:]))
+
+
+def darkness(evening, sun_limit):
+    """Returns dusk and dawn, by bisection. It has to be dark at midnight, and light at noon."""
+    def edge(light, dark):
+        while abs(light - dark) > 1:
+            middle = (light + dark) // 2
+            light, dark = (light, middle) if altitude(sun(middle), middle) < sun_limit else (middle, dark)
+        return dark
+    return edge(evening, evening + 43200), edge(evening + 86400, evening + 43200)
+
+
+def nights_up(sign):
+    """Returns each field's nights up, with every error against it (1) or in its favor (-1)."""
+    up = {name: [] for name in catalog}
+    for evening in range(noon, noon + int(nights) * 86400, 86400):
+        dusk, dawn = darkness(evening, survey["night_sun_altitude"] - sign * SUN_ERROR)
+        first, last, night = zenith(dusk), zenith(dawn), evening // 86400
+        for name in catalog:
+            ra, dec = place = star(name, evening)
+            crosses_meridian = (ra - first[0]) % 360 < last[0] - first[0]
+            nearest = abs(dec - latitude) if crosses_meridian else min(apart(place, first), apart(place, last))
+            if 90 - nearest >= scope["min_altitude"] + sign * STAR_ERROR:
+                up[name].append(night)
+    return up
 
 
 def percentile(ascending, rank): return ascending[-(-len(ascending) * rank // 100) - 1]
@@ -148,6 +174,13 @@ def audit_fields(strategy, fields):
         assert [row[name] for name in columns] == [str(each) for each in expected], row
         assert all(is_stack(row[f"depth_{name}"], own.stacks[name], 0.0011) for name in filters), row
 
+        covered = {night + later for night in own.nights for later in range(survey["revisit_nights"])}
+        sure, possible = surely_up[row["field"]], possibly_up[row["field"]]
+        own.up, own.up_to_date = int(row["nights_up"]), int(row["nights_up_to_date"])
+        assert own.nights <= set(possible) and len(sure) <= own.up <= len(possible), row
+        assert len(covered.intersection(sure)) <= own.up_to_date <= len(covered.intersection(possible)), row
+        assert len(own.nights) <= own.up_to_date <= own.up == up_seen.setdefault(row["field"], own.up), row
+
 
 def audit_report(strategy, seconds, fields):
     """Works out each of a strategy's cells again. Every field has to get above the limit."""
@@ -161,6 +194,7 @@ def audit_report(strategy, seconds, fields):
     exposures, pairs = sum(own.exposures for own in fields), sum(own.pairs for own in fields)
     seen, gaps = sorted(len(own.nights) for own in fields), sorted(gap for own in fields for gap in own.gaps())
     activities, wanted = ("exposing", "moving", "changing_filters", "idle", "closed"), survey["revisit_nights"]
+    tenth = percentile(sorted((own for own in fields if own.up), key=lambda own: own.up_to_date / own.up), 10)
     expected = {
         **{name.replace("_", " "): percent(seconds[name], seconds["dark"]) for name in activities},
         **{f"{name}, share of exposing": percent(seconds["filters"][name], seconds["exposing"]) for name in filters},
@@ -168,6 +202,8 @@ def audit_report(strategy, seconds, fields):
         "fields never visited": seen.count(0),
         "nights seen, median field": percentile(seen, 50),
         "nights seen, 10th percentile": percentile(seen, 10),
+        "up to date, all fields": percent(sum(own.up_to_date for own in fields), sum(own.up for own in fields)),
+        "up to date, 10th percentile": percent(tenth.up_to_date, tenth.up),
         "median": percentile(gaps, 50),
         "90th percentile": percentile(gaps, 90),
         "longest": gaps[-1],
@@ -237,6 +273,7 @@ samples = range(noon + 150, noon + int(nights) * 86400, 300)
 dark = 300 * sum(altitude(sun(t), t) < survey["night_sun_altitude"] for t in samples)
 assert abs(dark / int(times[0]["dark"]) - 1) < 0.001
 
-weather_seen = {}
+surely_up, possibly_up = nights_up(1), nights_up(-1)
+weather_seen, up_seen = {}, {}
 for spent in times:
     audit(spent)

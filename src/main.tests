@@ -384,3 +384,45 @@ test "the nights up don't depend on the strategy, the weather or the moon" (
     }
   })
 }
+
+test "a field that's high enough only by day is left out of the percentiles" with scenarios {
+  with_tool(() => {
+    expect run_steady([], "a,105,-50\nb,60,-20\nday,285,-20\nnorth,100,70") == printed("""
+      10 nights from 2027-01-01, with 68.5 dark hours and weather seed 1
+      4 fields, with 2 never up and left out of the percentiles
+
+                                       first  cadence
+      Share of the dark time
+        exposing                       94.9%    94.9%
+        moving                          0.4%     0.6%
+        changing filters                0.0%     0.0%
+        idle                            4.7%     4.5%
+        closed                          0.0%     0.0%
+
+      Stacked depth, in magnitudes
+        r, median field                    -    25.22
+        r, 10th percentile                 -    25.22
+        r, share of exposing          100.0%   100.0%
+
+      Visits
+        exposures                        130      130
+        fields never visited               3        2
+        nights seen, median field          0       10
+        nights seen, 10th percentile       0       10
+        up to date, all fields         50.0%   100.0%
+        up to date, 10th percentile     0.0%   100.0%
+
+      Gaps between visits, in nights
+        median                             1        1
+        90th percentile                    1        1
+        longest                            1        1
+        3 or fewer                    100.0%   100.0%
+
+      Same-night pairs
+        completed                         60       50
+        exposures in a pair            92.3%    76.9%
+        a field's nights with a pair  100.0%    50.0%
+
+      """)
+  })
+}

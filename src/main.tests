@@ -1,5 +1,6 @@
 // These tests run the real main on a simulated machine.
 import csv
+import time
 import server/scenarios {
   CommandResult, read_file, remove_file, run_command, start_command, write_file,
 }
@@ -424,5 +425,46 @@ test "a field that's high enough only by day is left out of the percentiles" wit
         a field's nights with a pair  100.0%    50.0%
 
       """)
+  })
+}
+
+// Returns the cells of the report's row that has this label.
+fn cells_of(report: Str, label: Str) -> List<Text> {
+  line = report.lines().first_where(each => each.starts_with("  {label}  "))
+    else panic("the report has no such row")
+  line[label.size + 2..].words().map(cell => Text(cell))
+}
+
+test "the percentiles rank just the fields that are up on some night" (
+  places: [(u8, i8); 12],
+  month: time.Month,
+  latitude: i8,
+) with scenarios {
+  set_time_limit(120s)
+  listed = List.filled_by(12, at => "f{at},{1.4 * F64(places[at].0)},{0.7 * F64(places[at].1)}")
+  start = "2027-{month.zero_pad(2)}-01"
+  site = `"latitude": ` + "{0.7 * F64(latitude)}"
+  with_tool(() => {
+    changes = [("2027-01-01", start[..]), (`"latitude": -30`, site[..])]
+    report = run_steady(changes, listed.join("\n"), "--out run").stdout
+    for column, strategy in ["first", "cadence"] {
+      up = table_rows("run/{strategy}-fields.csv").filter(row => number(row[8]) > 0)
+      seen = up.map(row => number(row[4])).sorted()
+      depths = up.map(row => row[10].to_float()).sorted_by(depth => depth else 0.0)
+      for (label, rank) in [("median field", 50), ("10th percentile", 10)] {
+        at = (up.size * rank).ceil_div(100) - 1
+        expect cells_of(report, "nights seen, {label}")[column].to_int() == seen.get(at)
+        cell = cells_of(report, "r, {label}")[column]
+        if not up.is_empty() and depths[at] is some(depth) {
+          // The report has two decimals, and the table three.
+          expect cell.to_float() is some(shown) and shown.is_near(depth, 0.0056)
+        } else {
+          expect cell == "-"
+        }
+      }
+
+      left_out = ", with {12 - up.size} never up and left out of the percentiles"
+      expect report.lines()[1] == "12 fields{if up.size == 12 { "" } else { left_out }}"
+    }
   })
 }

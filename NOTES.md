@@ -4,9 +4,6 @@
 - **Should twilight brighten the sky?** The spec names only weather and moonlight, so it doesn't. With
   `night_sun_altitude` at 0, an exposure at sunset is as deep as one at midnight. Settings well above
   -18 could be refused, or the glow modeled.
-- **Should a field that's up only by day count in the percentiles?** It does, as the worst. So a short
-  season's 10th percentiles say little: in 30 nights of the example, they're all `-` or 0. Such fields
-  could be left out, like those that are always too low.
 - **Should far-off dates be refused?** Any year from 0 to 9998 is played with no warning, though the
   positions are meant for about 1800 to 2200.
 
@@ -57,9 +54,10 @@
 - It's up to date on a night when it's up, and was exposed on that night or in the `revisit_nights` − 1
   nights before, whether or not it was up on those between. Nothing was exposed before the season.
 - Percentiles are by nearest rank. Those of depth and of nights seen count a field that was never
-  exposed as the worst, but leave out one that doesn't get above the limit on any date of the season.
+  exposed as the worst, but all leave out one that's up on no night. It still counts as never visited.
   With no value, the report has `-` and a table has an empty cell.
-- A field that's always too low changes nothing about the others, but counts as never visited.
+- A field that's always too low changes nothing about the others. One that's high enough only by day
+  does count in the average that `evenness` uses.
 - An unknown name in the survey is an error, but extra columns in the fields are ignored. A second
   `name`, `ra` or `dec` column is an error.
 - `--out` refuses to replace an input. It replaces tables of the same names only when all the new

@@ -28,7 +28,8 @@ A neglected field has no gaps, so read the gaps beside the `up to date` rows, wh
 the sky is kept under watch. A field is *up* on a night if it's at or above the altitude limit at some
 second of the darkness, whatever the weather and the moon. It's *up to date* if it's also been exposed
 in the last `revisit_nights` nights, counting that one. `all fields` is the share of all the fields'
-nights up that were up to date, and `10th percentile` ranks each field's own share.
+nights up that were up to date, and `10th percentile` ranks each field's own share. Fields that are
+up on no night are left out of every percentile, and the report's second line counts them.
 
 `--out` also writes each strategy's seconds to `time.csv`, each field's depths, gaps, pairs, and nights
 up and up to date to `STRATEGY-fields.csv`, and every exposure to `STRATEGY-exposures.csv`. A run that

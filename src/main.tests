@@ -27,7 +27,7 @@ test "the report has a column for each strategy" with scenarios {
     expect (result.exit_code, result.stderr) == (0, "")
     lines = result.stdout.lines()
     expect lines[0].starts_with("3 nights from 2027-01-01")
-    expect lines[1] == "3 fields, with 1 always too low and left out of the percentiles"
+    expect lines[1] == "3 fields, with 1 never up and left out of the percentiles"
     expect lines[3].words().list() == ["deep", "cadence", "balanced"]
   })
 }
@@ -466,5 +466,102 @@ test "the percentiles rank just the fields that are up on some night" (
       left_out = ", with {12 - up.size} never up and left out of the percentiles"
       expect report.lines()[1] == "12 fields{if up.size == 12 { "" } else { left_out }}"
     }
+  })
+}
+
+// The last three nights that may be played, with the highest sun that's allowed.
+const last_nights: [(Str, Str); 2] = [
+  ("2027-01-01", "2200-12-29"),
+  (`"nights": 10`, `"nights": 3, "night_sun_altitude": -12`),
+]
+
+test "a field that's up is ranked, even if the dome never opens" with scenarios {
+  with_tool(() => {
+    changes = [last_nights[0], last_nights[1], ("[0]", "[1]")]
+    expect run_steady(changes, "a,100,-30\nday,285,-20") == printed("""
+      3 nights from 2200-12-29, with 23.8 dark hours and weather seed 1
+      2 fields, with 1 never up and left out of the percentiles
+
+                                       first  cadence
+      Share of the dark time
+        exposing                        0.0%     0.0%
+        moving                          0.0%     0.0%
+        changing filters                0.0%     0.0%
+        idle                            0.0%     0.0%
+        closed                        100.0%   100.0%
+
+      Stacked depth, in magnitudes
+        r, median field                    -        -
+        r, 10th percentile                 -        -
+        r, share of exposing               -        -
+
+      Visits
+        exposures                          0        0
+        fields never visited               2        2
+        nights seen, median field          0        0
+        nights seen, 10th percentile       0        0
+        up to date, all fields          0.0%     0.0%
+        up to date, 10th percentile     0.0%     0.0%
+
+      Gaps between visits, in nights
+        median                             -        -
+        90th percentile                    -        -
+        longest                            -        -
+        3 or fewer                         -        -
+
+      Same-night pairs
+        completed                          0        0
+        exposures in a pair                -        -
+        a field's nights with a pair       -        -
+
+      """)
+  })
+}
+
+test "with no darkness no field is up, and there's nothing to rank" with scenarios {
+  with_tool(() => {
+    changes = [
+      ("2027-01-01", "1800-01-01"),
+      (`"nights": 10`, `"nights": 3`),
+      (`"latitude": -30, "longitude": -70`, `"latitude": -90, "longitude": 0`),
+    ]
+
+    expect run_steady(changes, "a,100,-60\nb,200,-80") == printed("""
+      3 nights from 1800-01-01, with 0.0 dark hours and weather seed 1
+      2 fields, with 2 never up and left out of the percentiles
+
+                                      first  cadence
+      Share of the dark time
+        exposing                          -        -
+        moving                            -        -
+        changing filters                  -        -
+        idle                              -        -
+        closed                            -        -
+
+      Stacked depth, in magnitudes
+        r, median field                   -        -
+        r, 10th percentile                -        -
+        r, share of exposing              -        -
+
+      Visits
+        exposures                         0        0
+        fields never visited              2        2
+        nights seen, median field         -        -
+        nights seen, 10th percentile      -        -
+        up to date, all fields            -        -
+        up to date, 10th percentile       -        -
+
+      Gaps between visits, in nights
+        median                            -        -
+        90th percentile                   -        -
+        longest                           -        -
+        3 or fewer                        -        -
+
+      Same-night pairs
+        completed                         0        0
+        exposures in a pair               -        -
+        a field's nights with a pair      -        -
+
+      """)
   })
 }

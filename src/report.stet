@@ -25,13 +25,13 @@ pub fn render(
   var text = "{nights.size.with_noun("night", "nights")} from {survey.first_night}, "
     + "with {(F64(dark_seconds) / 3600.0).to_fixed(1)} dark hours and weather seed {survey.seed}\n"
 
-  rising = season.rising_fields(survey, fields, nights)
+  ranked = visibility.ever_up(visible)
   text.add(fields.size.with_noun("field", "fields"))
-  if rising.size < fields.size {
-    text.add(", with {fields.size - rising.size} always too low and left out of the percentiles")
+  if ranked.size < fields.size {
+    text.add(", with {fields.size - ranked.size} never up and left out of the percentiles")
   }
 
-  columns = outcomes.map(outcome => column(survey, dark_seconds, rising, visible, outcome))
+  columns = outcomes.map(outcome => column(survey, dark_seconds, ranked, visible, outcome))
   rows = List.filled_by(columns[0].size, row => {
     var cells: List<Text> = [columns[0][row].0]
     for each in columns { cells.push(each[row].1) }
@@ -46,7 +46,7 @@ pub fn render(
 fn column(
   survey: Survey,
   dark_seconds: Int,
-  rising: [Size],
+  ranked: [Size],
   visible: [Visibility],
   outcome: Outcome,
 ) -> Column {
@@ -58,8 +58,8 @@ fn column(
   }
 
   cells
-    + depth_cells(survey, rising, outcome)
-    + visit_cells(rising, outcome.coverage.fields)
+    + depth_cells(survey, ranked, outcome)
+    + visit_cells(ranked, outcome.coverage.fields)
     + upkeep_cells(upkeep.of_fields(visible, outcome.coverage, survey.revisit_nights))
     + gap_cells(survey, outcome.coverage.fields)
     + pair_cells(outcome.coverage)
@@ -67,11 +67,11 @@ fn column(
 
 // A field that was never exposed counts as the shallowest, so neglecting one can't flatter a
 // strategy.
-fn depth_cells(survey: Survey, rising: [Size], outcome: Outcome) -> Column {
+fn depth_cells(survey: Survey, ranked: [Size], outcome: Outcome) -> Column {
   var cells: Column = [("", ""), ("Stacked depth, in magnitudes", "")]
   for at, filter in survey.filters {
     stacks =
-      rising.map(field => outcome.coverage.fields[field].effective_seconds[at]).sorted_by(s => s)
+      ranked.map(field => outcome.coverage.fields[field].effective_seconds[at]).sorted_by(s => s)
     for (label, rank) in [("median field", 50), ("10th percentile", 10)] {
       cell = if percentile(stacks, rank) is some(seconds)
           and filter.stacked_depth(seconds) is some(depth) {
@@ -90,8 +90,8 @@ fn depth_cells(survey: Survey, rising: [Size], outcome: Outcome) -> Column {
   cells
 }
 
-fn visit_cells(rising: [Size], records: [FieldRecord]) -> Column {
-  nights = rising.map(field => records[field].nights.size).sorted()
+fn visit_cells(ranked: [Size], records: [FieldRecord]) -> Column {
+  nights = ranked.map(field => records[field].nights.size).sorted()
   [
     ("", ""),
     ("Visits", ""),

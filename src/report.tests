@@ -56,7 +56,7 @@ test "the report's numbers match a season worked out by hand" {
 
   expect render(survey, fields, [night], visible, [busy(), lazy]) == """
     1 night from 2027-01-10, with 2.0 dark hours and weather seed 1
-    4 fields, with 1 always too low and left out of the percentiles
+    4 fields, with 1 never up and left out of the percentiles
 
                                       busy   lazy
     Share of the dark time

@@ -29,8 +29,9 @@ pub fn calendar(survey: Survey) -> List<Night> {
   })
 }
 
-// Returns the positions of the fields that ever get above the altitude limit. Precession can carry
-// a field across the limit during the season, so this looks at every night.
+// Returns the positions of the fields that ever get above the altitude limit, even by day, which
+// `evenness` averages over. Precession can carry a field across the limit during the season, so
+// this looks at every night.
 pub fn rising_fields(survey: Survey, fields: [Field], nights: [Night]) -> List<Size> {
   catalog = fields.map(field => Direction.of_degrees(field.ra, field.dec))
   limit = survey.telescope.min_altitude.to_radians().sin()

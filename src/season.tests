@@ -299,6 +299,15 @@ test "fields that are always too low change nothing about the others" (
   }
 }
 
+test "a field that's up only by day still counts in the average that evenness uses" {
+  survey = Survey { ..small_survey(), nights: 2 }
+  fields = [Field { name: "day", ra: 290.0, dec: -20.0 }]
+  nights = calendar(survey)
+  expect visibility.ever_up(visibility.of_fields(survey.site, survey.telescope, fields, nights))
+    .is_empty()
+  expect rising_fields(survey, fields, nights) == [0]
+}
+
 test "a night is closed as often as the month of its evening says" {
   month = each(1..=12)
   closed_fraction = List.filled_by(12, at => Fraction(if at + 1 == month { 1.0 } else { 0.0 }))

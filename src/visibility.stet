@@ -32,6 +32,16 @@ pub fn of_fields(
   is_up
 }
 
+// Returns the positions of the fields that are up on some night.
+pub fn ever_up(visible: [Visibility]) -> List<Size> {
+  var positions = List<Size>()
+  for at, is_up in visible {
+    if is_up.has(true) { positions.push(at) }
+  }
+
+  positions
+}
+
 // The sky that's high enough during a span. `first` and `last` are the zenith at its two ends.
 data Sweep { site: Site, span: Span, lowest_sine: F64, first: Direction, last: Direction }
 

@@ -183,23 +183,26 @@ def audit_fields(strategy, fields):
 
 
 def audit_report(strategy, seconds, fields):
-    """Works out each of a strategy's cells again. Every field has to get above the limit."""
+    """Works out each of a strategy's cells again."""
+    ranked = [own for own in fields if own.up]
+    left_out = f", with {len(fields) - len(ranked)} never up and left out of the percentiles"
+    assert report.splitlines()[1] == f"{len(fields):,} fields" + (left_out if ranked != fields else "")
     lines = [re.split(r"\s{2,}", line.strip()) for line in report.splitlines()[3:]]
     cells = {line[0]: line[1 + lines[0].index(strategy)] for line in lines[1:] if len(line) > 1}
     for name in filters:
-        stacks = sorted(own.stacks[name] for own in fields)
+        stacks = sorted(own.stacks[name] for own in ranked)
         for label, rank in ("median field", 50), ("10th percentile", 10):
             assert is_stack(cells.pop(f"{name}, {label}"), percentile(stacks, rank), 0.0056), (name, label)
 
     exposures, pairs = sum(own.exposures for own in fields), sum(own.pairs for own in fields)
-    seen, gaps = sorted(len(own.nights) for own in fields), sorted(gap for own in fields for gap in own.gaps())
+    seen, gaps = sorted(len(own.nights) for own in ranked), sorted(gap for own in fields for gap in own.gaps())
     activities, wanted = ("exposing", "moving", "changing_filters", "idle", "closed"), survey["revisit_nights"]
-    tenth = percentile(sorted((own for own in fields if own.up), key=lambda own: own.up_to_date / own.up), 10)
+    tenth = percentile(sorted(ranked, key=lambda own: own.up_to_date / own.up), 10)
     expected = {
         **{name.replace("_", " "): percent(seconds[name], seconds["dark"]) for name in activities},
         **{f"{name}, share of exposing": percent(seconds["filters"][name], seconds["exposing"]) for name in filters},
         "exposures": exposures,
-        "fields never visited": seen.count(0),
+        "fields never visited": sum(not own.nights for own in fields),
         "nights seen, median field": percentile(seen, 50),
         "nights seen, 10th percentile": percentile(seen, 10),
         "up to date, all fields": percent(sum(own.up_to_date for own in fields), sum(own.up for own in fields)),

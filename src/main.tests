@@ -565,3 +565,29 @@ test "with no darkness no field is up, and there's nothing to rank" with scenari
       """)
   })
 }
+
+// Runs a survey that has to be refused, beside an earlier run's tables, and returns the message.
+fn refusal_of(changes: [(Str, Str)], options: Str = "") -> Text {
+  write_file("run/time.csv", "earlier")
+  result = run_steady(changes, "a,100,-30", "--out run {options}")
+  expect (result.exit_code, result.stdout) == (2, "")
+  expect read_file("run/time.csv") == "earlier" and read_file("run/first-fields.csv") is none
+  expect run_steady(changes, "a,100,-30", options) == result
+  result.stderr
+}
+
+test "a night that takes in bright twilight is refused" with scenarios {
+  with_tool(() => {
+    setting = `"nights": 10, "night_sun_altitude": ` + each("-11.9", "0")
+    expect refusal_of([(`"nights": 10`, setting)])
+      == `skysim: steady: "night_sun_altitude": must be from -90 to -12 degrees` + "\n"
+  })
+}
+
+test "a season with a night outside 1800 to 2200 is refused" with scenarios {
+  with_tool(() => {
+    message = "skysim: steady: every night of the season must be in the years 1800 to 2200\n"
+    expect refusal_of([("2027-01-01", each("0227-01-01", "1799-12-31", "2201-01-01"))]) == message
+    expect refusal_of(last_nights, "--nights 4") == message
+  })
+}

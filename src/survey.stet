@@ -67,6 +67,14 @@ fn are_distinct(names: [Text]) -> Bool {
 
 // `nights` and `seed` replace the file's own.
 pub fn read_survey(text: Str, nights: Nights? = none, seed: Int? = none) -> Survey {
+  // The model can serve any survey that's accepted: its sky is dark, and its positions are good.
+  claim if succeeds { result.night_sun_altitude <= -12.0 }
+  claim if succeeds {
+    time.Date { year: 1800, month: 1, day: 1 }.day_number() <= result.first_night.day_number()
+      and result.first_night.day_number() + result.nights - 1
+        <= time.Date { year: 2200, month: 12, day: 31 }.day_number()
+  }
+
   var survey = json.decode_strict<Survey>(text, accepts_non_finite: false) catch e {
     fail BadInput { message: "{e}" }
   }

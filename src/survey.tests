@@ -90,3 +90,34 @@ test "settings that are left out have the defaults in README.md" {
   expect (survey.seed, survey.night_sun_altitude) == (1, -18.0)
   expect survey.filters.map(filter => F64(filter.share)) == [1.0, 3.0, 3.0, 1.0]
 }
+
+test "a season is accepted just when all its nights are in the years 1800 to 2200" (
+  is_late: Bool,
+  offset: i8,
+  extra_nights: u8,
+  is_option: Bool,
+) {
+  edge = time.Date { year: if is_late { 2201 } else { 1800 }, month: 1, day: 1 }
+  first = edge.plus_days(offset) else panic("the date exists")
+  nights = Int(extra_nights) + 1
+  last = first.plus_days(nights - 1) else panic("the date exists")
+
+  // --nights replaces the file's own number, which then doesn't matter.
+  text = example
+    .replace("1096", "{if is_option { 1096 } else { nights }}")
+    .replace("2027-01-01", "{first}")
+  is_accepted = {
+    _ = read_survey(text, nights: if is_option { Nights(nights) } else { none })
+    true
+  } catch _ {
+    false
+  }
+
+  expect is_accepted == first.through(last).all(date => 1800 <= date.year <= 2200)
+}
+
+test "the longest season fits exactly" {
+  text = example.replace("2027-01-01", "1800-01-01")
+  expect "{read_survey(text, nights: 146_462).date_of(146_461)}" == "2200-12-31"
+  expect read_survey(text, nights: 146_463) fails BadInput { .. }
+}

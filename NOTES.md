@@ -1,11 +1,7 @@
 # Notes
 
 ## Open questions about the spec
-- **Should twilight brighten the sky?** The spec names only weather and moonlight, so it doesn't. With
-  `night_sun_altitude` at 0, an exposure at sunset is as deep as one at midnight. Settings well above
-  -18 could be refused, or the glow modeled.
-- **Should far-off dates be refused?** Any year from 0 to 9998 is played with no warning, though the
-  positions are meant for about 1800 to 2200.
+None.
 
 ## Rules that must always hold
 1. The telescope is never sent to a field that's below the altitude limit or too near the moon.
@@ -24,8 +20,8 @@
 ## Other rules
 - A night is the darkness between one local mean noon and the next, and has the first noon's date.
   That holds in a polar winter too, so no pair spans a noon.
-- Altitudes leave out refraction. Positions are meant for dates within a century or two of 2000, where
-  the moon's is good to about 0.1 degrees. A season has to end before the year 9999.
+- Altitudes leave out refraction. In the years that a season may have, the moon's position is good to
+  about 0.1 degrees.
 - A field has to stay within both limits from when it's picked until its exposure ends.
 - The moon's limit applies while the moon is down too. It allows for the moon moving a degree an
   hour, so it's a little wider than was asked.

@@ -44,10 +44,10 @@ numbers.
 
 | Setting | Meaning |
 |-|-|
-| `first_night`, `nights` | The date of the first evening, and the length of the season. |
+| `first_night`, `nights` | The date of the first evening, and the length of the season. Every night has to be dated from 1800-01-01 to 2200-12-31, with `--nights` too. |
 | `seed` | Chooses the weather, which every strategy shares. The default is 1. |
 | `site` | `latitude` and `longitude`. North and east are positive. |
-| `night_sun_altitude` | It's night while the sun is below this. The default is -18. Twilight's glow isn't modeled, so a higher setting overstates depth. |
+| `night_sun_altitude` | It's night while the sun is below this. The default is -18, and a setting above -12 is refused. Twilight's glow isn't modeled, so one above -18 overstates depth near dusk and dawn. |
 | `telescope` | The two limits, `min_altitude` and `min_moon_distance`. A move takes its angle at `slew_degrees_per_second`, plus `settle_seconds`. A change of filter then takes `filter_change_seconds`. |
 | `filters` | Each has a `name`, `exposure_seconds`, and the `depth` in magnitudes that one exposure reaches at the zenith, in a clear, dark sky with median seeing. `sky_brightness` is that sky's magnitude per square arcsecond, and `extinction` is magnitudes per airmass. `share` is the filter's relative share of the exposing time, 1 by default. |
 | `weather` | The dome is shut for `closed_fraction` of the time, which is a list of one number, or twelve for the months. Of the rest, `thin_cloud_fraction` loses up to `thin_cloud_max_loss` magnitudes. `median_seeing` is in arcseconds, and `seeing_scatter` is the standard deviation of its natural logarithm. `cloud_hours` and `seeing_hours` are correlation times. |

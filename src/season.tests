@@ -155,6 +155,7 @@ table Place  | site: Site {
   chile      | Site { latitude: -30.24, longitude: -70.75 }
   date_line  | Site { latitude: 0.0, longitude: 180.0 }
   arctic     | Site { latitude: 74.92, longitude: 0.0 }
+  ice_floe   | Site { latitude: 86.922, longitude: 0.0 }
   north_pole | Site { latitude: 90.0, longitude: -180.0 }
 }
 
@@ -179,7 +180,7 @@ test "any site, date, telescope and weights keep the rules" (
     seed,
     site: place.site,
     weather: Climate { ..fixtures.climate(), closed_fraction: seasonal_closings() },
-    night_sun_altitude: -6.0 * F64(levels[0]),
+    night_sun_altitude: -12.0 - 2.0 * F64(levels[0]),
     pair_window: PairWindow { min_gap_seconds: 600 * levels[1], max_gap_seconds: 1800 },
     telescope: Telescope {
       min_altitude: 25.0 * F64(levels[2]),
@@ -205,8 +206,8 @@ test "a night in two parts keeps the rules" {
     ..small_survey(),
     first_night: time.Date { year: 2027, month: 11, day: 1 },
     nights: 3,
-    site: Place.arctic.site,
-    night_sun_altitude: 0.0,
+    site: Place.ice_floe.site,
+    night_sun_altitude: -12.0,
   }
 
   expect calendar(survey).any(tonight => tonight.dark.size == 2)

@@ -28,7 +28,13 @@ pub type StrategyName = Text
 pub data Strategy is Json { name: StrategyName, weights: Weights }
 
 pub type Nights = Int where it >= 1, "must be at least 1"
-pub type SunAltitude = F64 where -90.0 <= it <= 0.0, "must be from -90 to 0 degrees"
+
+// Twilight's glow isn't modeled, and with a higher sun it would outshine the dark sky by far.
+pub type SunAltitude = F64 where -90.0 <= it <= -12.0, "must be from -90 to -12 degrees"
+
+// The positions of the sun, the moon and the stars are meant for these years.
+const first_year = 1800
+const last_year = 2200
 
 pub type Filters = List<Filter>
   where are_distinct(it.map(filter => filter.name)), "must list one or more, each with its own name"
@@ -67,8 +73,7 @@ fn are_distinct(names: [Text]) -> Bool {
 
 // `nights` and `seed` replace the file's own.
 pub fn read_survey(text: Str, nights: Nights? = none, seed: Int? = none) -> Survey {
-  // The model can serve any survey that's accepted: its sky is dark, and its positions are good.
-  claim if succeeds { result.night_sun_altitude <= -12.0 }
+  // No night is outside the years that the positions are meant for.
   claim if succeeds {
     time.Date { year: 1800, month: 1, day: 1 }.day_number() <= result.first_night.day_number()
       and result.first_night.day_number() + result.nights - 1
@@ -81,8 +86,13 @@ pub fn read_survey(text: Str, nights: Nights? = none, seed: Int? = none) -> Surv
 
   survey.nights = nights else survey.nights
   survey.seed = seed else survey.seed
-  if not (survey.first_night.plus_days(survey.nights) is some(after) and after.year < 9999) {
-    fail BadInput { message: "the season must end before the year 9999" }
+  last_night = survey.first_night.plus_days(survey.nights - 1)
+  if not (survey.first_night.year >= first_year
+      and last_night is some(last)
+      and last.year <= last_year) {
+    fail BadInput {
+      message: "every night of the season must be in the years {first_year} to {last_year}",
+    }
   }
 
   survey

@@ -28,7 +28,7 @@ test "a mistake in the survey is named" {
   expect problem_with(`"name": "r"`, `"name": "g"`).contains("its own name")
   expect problem_with(`"cadence"`, `"deep"`).contains("its own name")
   expect problem_with(`"cadence"`, `"../up"`).contains("lower-case letters")
-  expect problem_with("1096", each("3000000", "9223372036854775807")).contains("year 9999")
+  expect problem_with("1096", each("3000000", "9223372036854775807")).contains("1800 to 2200")
 }
 
 test "fields are found by their columns' names" {

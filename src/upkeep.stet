@@ -17,10 +17,23 @@ pub fn Upkeep.of(is_up: [Bool], exposed: [Int], revisit: Nights) -> Upkeep {
   claim 0 <= result.nights_up_to_date <= result.nights_up
 
   var is_exposed = List.filled(is_up.size, false)
-  for night in exposed { is_exposed[night] = true }
+  for at, night in exposed {
+    invariant is_exposed.size == is_up.size
+    invariant every other, flag in is_exposed { flag == exposed[..at].has(other) }
+    invariant every seen in exposed[..at] { seen >= 0 }
+
+    is_exposed[night] = true
+  }
 
   var upkeep = Upkeep {}, latest: Int? = none
   for night, up in is_up {
+    invariant upkeep.nights_up_to_date
+      == range_list(0, night).count(done => is_up_to_date(is_up, exposed, revisit, done))
+    invariant if latest is some(seen) { seen < night and exposed.has(seen) }
+    invariant every seen in exposed {
+      if seen < night { latest is some(last) and seen <= last }
+    }
+
     if is_exposed[night] { latest = night }
     if not up { continue }
     upkeep.nights_up += 1
@@ -28,6 +41,16 @@ pub fn Upkeep.of(is_up: [Bool], exposed: [Int], revisit: Nights) -> Upkeep {
   }
 
   upkeep
+}
+
+// Skipping exposures leaves the nights up as they were, and can't make a field look better kept.
+pub proof fn skipping_never_helps(is_up: [Bool], fewer: [Int], exposed: [Int], revisit: Nights) {
+  require every night in fewer { exposed.has(night) }
+
+  claim if Upkeep.of(is_up, fewer, revisit) returns less
+      and Upkeep.of(is_up, exposed, revisit) returns more {
+    less.nights_up == more.nights_up and less.nights_up_to_date <= more.nights_up_to_date
+  }
 }
 
 pub fn of_fields(visible: [Visibility], coverage: Coverage, revisit: Nights) -> List<Upkeep> {

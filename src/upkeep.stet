@@ -18,9 +18,7 @@ pub fn Upkeep.of(is_up: [Bool], exposed: [Int], revisit: Nights) -> Upkeep {
 
   var is_exposed = List.filled(is_up.size, false)
   for at, night in exposed {
-    invariant is_exposed.size == is_up.size
     invariant every other, flag in is_exposed { flag == exposed[..at].has(other) }
-    invariant every seen in exposed[..at] { seen >= 0 }
 
     is_exposed[night] = true
   }

@@ -50,7 +50,7 @@ None.
 - It's up to date on a night when it's up, and was exposed on that night or in the `revisit_nights` − 1
   nights before, whether or not it was up on those between. Nothing was exposed before the season.
 - Percentiles are by nearest rank. Those of depth and of nights seen count a field that was never
-  exposed as the worst, but all leave out one that's up on no night. It still counts as never visited.
+  exposed as the worst. A field that's up on no night is left out, but still counts as never visited.
   With no value, the report has `-` and a table has an empty cell.
 - A field that's always too low changes nothing about the others. One that's high enough only by day
   does count in the average that `evenness` uses.

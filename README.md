@@ -16,6 +16,8 @@ its rows:
       moving                           4.9%     9.1%      9.3%
     Stacked depth, in magnitudes
       g, median field                 25.89    25.46     25.79
+    Visits
+      up to date, all fields          28.8%    89.1%     67.0%
     Gaps between visits, in nights
       90th percentile                    12        3         6
       3 or fewer                      56.4%    91.0%     65.6%
@@ -86,6 +88,12 @@ sum. A weight that's left out is 0.
   in one night, a proper gap apart. The report's completed pairs are exactly those. An exposure's
   `pairs_with` cell is its own partner's start. That the table gets one row for each exposure, that
   times and cells are printed properly, and that no pair is missed, are only tested.
+- **Up to date.** Given the nights when a field is up and those when it's exposed, its two counts
+  follow the rule exactly. It's never up to date on more nights than it's up, and leaving out
+  exposures can't raise its count. Finding those nights, and turning the counts into the report's
+  percentages, are only tested.
+- **Dates.** A survey that's accepted has no night before 1800 or after 2200. That the seasons between
+  are accepted is only tested.
 
 **Proved on a condition:** at each second from a pick to the end of its exposure, the field is above
 the altitude limit, to within 0.00001 degrees of rounding, and far enough from the moon. The
@@ -105,10 +113,13 @@ about pairs relies on that, and the program would stop if it were false.
   Whole seasons are compared, exposure by exposure, with a plain version.
 - That the best-scoring field is picked, and that one is found if there is one, against a plain search.
 - That the weather has the statistics that were given, and is the same for every strategy.
+- The nights when a field is up, against looking at every second. That they include each night when
+  it's exposed, and are the same for every strategy and weather seed.
+- That the percentiles rank just the fields that are ever up.
 - That fields which are always too low change nothing about the others.
 - That tables are replaced together, through kills, power cuts, disk failures and a second run.
 - The rest of the report and the tables, and the reading of input.
 
-test/audit.py works out a real run's altitudes, moon distances, depths, gaps, pairs and report again,
-with formulas of its own. test/other_site.py does that for a survey with different settings, and
-slow/decade.py for ten years.
+test/audit.py works out a real run's altitudes, moon distances, depths, gaps, pairs, nights up and
+report again, with formulas of its own. test/other_site.py does that for a survey with different
+settings, and slow/decade.py for ten years.

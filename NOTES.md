@@ -16,6 +16,12 @@ None.
 7. The nights when a field is up are the same for every strategy and every weather seed, so skipping
    a field can't raise either `up to date` row.
 8. Judging the fields changes no exposure: the scheduler doesn't steer by the nights when they're up.
+9. No group is ever charged more than its `max_hours`, and the groups' charges add up to exactly the
+   seconds spent moving, changing filters and exposing.
+10. No field is exposed in a filter that its group doesn't use, or in which it had already reached its
+    goal.
+11. A survey without `groups` has no trace of them in its report or tables. There, `group` columns are
+    ignored and `group_share` does nothing.
 
 ## Other rules
 - A night is the darkness between one local mean noon and the next, and has the first noon's date.
@@ -49,13 +55,22 @@ None.
   of 0.00001 degrees goes in the field's favor, so that one which is exactly at the limit is up.
 - It's up to date on a night when it's up, and was exposed on that night or in the `revisit_nights` − 1
   nights before, whether or not it was up on those between. Nothing was exposed before the season.
+  That's its group's `revisit_nights`, if the group has one.
+- A field that may no longer be taken, for its goals or its group's hours, is still up on the same
+  nights, so it falls out of date.
+- A group that's nearly out of hours can still have any exposure that fits, such as one with a shorter
+  move or no filter change.
+- Every group's share counts in what's due, even once the group can't be taken. What it's owed isn't
+  passed on to the others.
+- A field that was never exposed in a filter has reached no goal in it, however low the goal is.
 - Percentiles are by nearest rank. Those of depth and of nights seen count a field that was never
   exposed as the worst. A field that's up on no night is left out, but still counts as never visited.
   With no value, the report has `-` and a table has an empty cell.
 - A field that's always too low changes nothing about the others. One that's high enough only by day
-  does count in the average that `evenness` uses.
+  does count in its group's average, which `evenness` uses.
 - An unknown name in the survey is an error, but extra columns in the fields are ignored. A second
-  `name`, `ra` or `dec` column is an error.
+  `name`, `ra` or `dec` column is an error, and so is a second `group` if the survey has groups.
+  Spaces around a field's group are ignored, but capitals aren't.
 - `--out` refuses to replace an input. It replaces tables of the same names only when all the new
   ones are written, so it needs room for both. A failure or a kill during that last moment can leave
   some missing, `time.csv` among them, but never old beside new. A second run waits for the folder.

@@ -16,7 +16,7 @@ import ./visibility { Visibility }
 // between visits and same-night pairs.
 data Options {
   survey: cli.File,  // the site, telescope, filters, weather and strategies, in JSON
-  fields: cli.File,  // the sky fields, in CSV with the columns name, ra and dec
+  fields: cli.File,  // the sky fields, in CSV with the columns name, ra, dec and perhaps group
   nights: Nights?,   // play this many nights instead of the survey's own number
   seed: Int?,        // use this weather seed instead of the survey's own
   out: cli.File?,    // write CSV tables of the exposures, fields and seconds to this folder
@@ -90,7 +90,7 @@ fn play_into_drafts(
 
 fn run(options: Options) {
   plan = read_input(options.survey, text => survey.read_survey(text, options.nights, options.seed))
-  fields = read_input(options.fields, text => survey.read_fields(text))
+  fields = read_input(options.fields, text => survey.read_fields(text, plan.listed_groups()))
   nights = season.calendar(plan)
   visible = visibility.of_fields(plan.site, plan.telescope, fields, nights)
   outcomes = if options.out is some(out) {

@@ -245,7 +245,12 @@ const steady = """
   """
 
 // Each change replaces some text of the steady survey. `fields` has the rows of the fields' file.
-fn run_steady(changes: [(Str, Str)], fields: Str, options: Str = "") -> CommandResult {
+fn run_steady(
+  changes: [(Str, Str)],
+  fields: Str,
+  options: Str = "",
+  header: Str = "name,ra,dec",
+) -> CommandResult {
   var text: Text = steady
   for (was, now) in changes {
     expect text.contains(was)
@@ -253,7 +258,7 @@ fn run_steady(changes: [(Str, Str)], fields: Str, options: Str = "") -> CommandR
   }
 
   write_file("steady", text)
-  write_file("listed", "name,ra,dec\n{fields}\n")
+  write_file("listed", "{header}\n{fields}\n")
   run_command("steady listed {options}".trim())
 }
 
@@ -589,5 +594,46 @@ test "a season with a night outside 1800 to 2200 is refused" with scenarios {
     message = "skysim: steady: every night of the season must be in the years 1800 to 2200\n"
     expect refusal_of([("2027-01-01", each("0227-01-01", "1799-12-31", "2201-01-01"))]) == message
     expect refusal_of(last_nights, "--nights 4") == message
+  })
+}
+
+// Runs the steady survey with quick moves and these settings. `groups` may be empty, for none.
+fn run_groups(
+  groups: Str,
+  strategies: Str,
+  changes: [(Str, Str)],
+  fields: Str,
+  options: Str = "",
+) -> CommandResult {
+  usual = `[{"name": "first", "weights": {}}, {"name": "cadence", "weights": {"revisit": 1}}]`
+  ending = "[{strategies}]" + if groups.is_empty() { "" } else { `, "groups": [` + "{groups}]" }
+  quick = [(`per_second": 2`, `per_second": 200`), ("3600", "3000"), (usual, ending[..])]
+  run_steady(quick + changes, fields, options, header: "name,ra,dec,group")
+}
+
+const even = `{"name": "even", "weights": {"evenness": 1}}`
+const six_nights = [("2027-01-01", "2027-01-04"), (`"nights": 10`, `"nights": 6`)]
+
+const wide_and_deep =
+  "w1,114,-44,wide\nw2,103,-51,wide\nw3,100,-34,wide\nd1,95,-45,deep\n" + "d2,111,-41,deep"
+
+test "the table of fields has each one's group, after its name" with scenarios {
+  with_tool(() => {
+    groups = `{"name": "deep"}, {"name": "wide"}`
+    expect run_groups(groups, even, six_nights, wide_and_deep, "--out run").exit_code == 0
+    expect read_file("run/even-fields.csv") is some(text)
+      and text.starts_with("field,group,ra,dec,")
+    expect table_rows("run/even-fields.csv").map(row => row[..4].join(",")).join(" ")
+      == "w1,wide,114,-44 w2,wide,103,-51 w3,wide,100,-34 d1,deep,95,-45 d2,deep,111,-41"
+  })
+}
+
+test "a field with an unknown group is refused, and so is a group with no fields" with scenarios {
+  with_tool(() => {
+    groups = `{"name": "wide"}, {"name": "deep"}`
+    expect run_groups(groups, even, six_nights, "{wide_and_deep}\ncosmos,150,2,cosmos")
+      == refusal("listed: field cosmos is in the unknown group cosmos")
+    expect run_groups(groups + `, {"name": "spare"}`, even, six_nights, wide_and_deep)
+      == refusal("listed: group spare has no fields")
   })
 }

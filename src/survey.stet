@@ -3,6 +3,7 @@ import csv
 import json { Json }
 import time
 import ./depth { Filter }
+import ./group { Group, Groups }
 import ./numbers { Amount }
 import ./pairs { PairWindow }
 import ./sky { Latitude, Site }
@@ -20,12 +21,12 @@ pub data Weights is Json {
   filter_change: Amount = 0.0,
 }
 
-// A strategy's name becomes part of a file's name.
-pub type StrategyName = Text
+// A strategy's name becomes part of a file's name, and a group's part of a column's.
+pub type Name = Text
   where not it.is_empty() and it.bytes.all(b => b is 'a'..='z' | '0'..='9' | '-' | '_'),
     "must be made of lower-case letters, digits, - and _"
 
-pub data Strategy is Json { name: StrategyName, weights: Weights }
+pub data Strategy is Json { name: Name, weights: Weights }
 
 pub type Nights = Int where it >= 1, "must be at least 1"
 
@@ -55,13 +56,26 @@ pub data Survey is Json {
   pair_window: PairWindow,
   revisit_nights: Nights,
   strategies: Strategies,
+  groups: Groups? = none,
+}
+
+// Returns the groups that a season is played with. There's always at least one.
+pub fn Survey.played_groups(self) -> [Group] {
+  if @groups is some(listed) { listed } else { group.undivided }
+}
+
+// Returns the groups that the report and the tables show.
+pub fn Survey.listed_groups(self) -> [Group] {
+  if @groups is some(listed) { listed } else { [] }
 }
 
 pub type RightAscension = F64 where 0.0 <= it <= 360.0, "must be from 0 to 360 degrees"
 pub type FieldName = Text where not it.is_blank(), "can't be blank"
 
-// The position is in J2000 degrees.
-pub data Field is csv.Csv { name: FieldName, ra: RightAscension, dec: Latitude }
+// `ra` and `dec` are in J2000 degrees, and `group` is a position in the survey's played groups.
+pub data Field { name: FieldName, ra: RightAscension, dec: Latitude, group: Size = 0 }
+
+pub Field is csv.Csv { skip group }
 
 pub data BadInput { message: Text }
 
@@ -95,6 +109,7 @@ pub fn read_survey(text: Str, nights: Nights? = none, seed: Int? = none) -> Surv
     }
   }
 
+  group.check(survey.listed_groups())
   survey
 }
 
@@ -117,8 +132,9 @@ fn decode_fields(text: Str) -> List<Field> {
   csv.decode_with<Field>(text, options, records: csv.RecordOptions { trim_cells: true })
 }
 
-pub fn read_fields(text: Str) -> List<Field> {
-  fields = decode_fields(text) catch e {
+// `groups` are those that the survey lists. With none, any `group` columns are ignored.
+pub fn read_fields(text: Str, groups: [Group] = []) -> List<Field> {
+  var fields = decode_fields(text) catch e {
     fail match e {
       BadInput(bad) => bad
       else => BadInput { message: "{e}" }
@@ -133,5 +149,35 @@ pub fn read_fields(text: Str) -> List<Field> {
     }
   }
 
+  if not groups.is_empty() { assign_groups(edit fields, group_cells(text), groups) }
   fields
+}
+
+fn group_cells(text: Str) -> List<Text> {
+  rows = csv.rows(text, ',') catch _ { panic("the fields have been read from this text") }
+  headings = rows[0].map(heading => Text(heading.trim()))
+  column = headings.find("group") else fail BadInput { message: "no column is named group" }
+  if headings[column + 1..].has("group") {
+    fail BadInput { message: "two columns are named group" }
+  }
+
+  rows[1..].map(row => Text(row[column].trim()))
+}
+
+fn assign_groups(edit fields: [Field], names: [Text], groups: [Group]) {
+  for at, edit field in fields {
+    name = names[at]
+    if name.is_empty() {
+      fail BadInput { message: "field {field.name} has a blank group" }
+    }
+
+    field.group = groups.find_where(listed => listed.name == name)
+      else fail BadInput { message: "field {field.name} is in the unknown group {name}" }
+  }
+
+  for at, listed in groups {
+    if not fields.any(field => field.group == at) {
+      fail BadInput { message: "group {listed.name} has no fields" }
+    }
+  }
 }

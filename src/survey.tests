@@ -6,8 +6,8 @@ fn problem_with(was: Str, now: Str) -> Text {
   "accepted"
 }
 
-fn problem_in_fields(text: Str) -> Text {
-  _ = read_fields(text) catch e { return e.message }
+fn problem_in_fields(text: Str, groups: [Group] = []) -> Text {
+  _ = read_fields(text, groups) catch e { return e.message }
   "accepted"
 }
 
@@ -120,4 +120,49 @@ test "the longest season fits exactly" {
   text = example.replace("2027-01-01", "1800-01-01")
   expect "{read_survey(text, nights: 146_462).date_of(146_461)}" == "2200-12-31"
   expect read_survey(text, nights: 146_463) fails BadInput { .. }
+}
+
+fn problem_with_groups(groups: Str) -> Text { problem_with(`"seed": 1`, `"groups": ` + groups) }
+
+test "a mistake in the groups is named" {
+  expect problem_with_groups(`[{"name": "wide"}, {"name": "deep-2"}]`) == "accepted"
+  expect problem_with_groups("[]") == `"groups": must list one or more`
+  expect problem_with_groups(`[{"name": "a"}, {"name": "b"}, {"name": "a"}]`)
+    == "two groups are named a"
+  expect problem_with_groups(`[{"name": "Deep"}]`).contains("lower-case letters")
+  expect problem_with_groups(`[{"name": "a", "hours": 1}]`).contains("isn't allowed")
+}
+
+fn wide_and_deep() -> List<Group> { [Group { name: "wide" }, Group { name: "deep" }] }
+
+test "each field is in the group that its cell names" {
+  text = "name, group ,ra,dec\na, deep ,1,2\n\nb,wide,3,4\nc,deep,5,6\n"
+  expect read_fields(text, wide_and_deep()).map(field => field.group) == [1, 0, 1]
+}
+
+test "a mistake in the fields' groups is named, and is ignored if the survey has none" {
+  (text, problem) = each(
+    ("name,ra,dec\na,1,2\n", "no column is named group"),
+    ("name,ra,dec,group, group\na,1,2,wide,wide\n", "two columns are named group"),
+    ("name,ra,dec,group\na,1,2,wide\nb,1,2,Deep\n", "field b is in the unknown group Deep"),
+    ("name,ra,dec,group\na,1,2,wide\nb,1,2, \n", "field b has a blank group"),
+    ("name,ra,dec,group\na,1,2,\n", "field a has a blank group"),
+    ("name,ra,dec,group\na,1,2,deep\n", "group wide has no fields"),
+  )
+
+  expect problem_in_fields(text, wide_and_deep()) == problem
+  expect read_fields(text).all(field => field.group == 0)
+}
+
+// The groups are read in a second pass, which has to find the same rows as the first.
+test "a damaged table of fields is refused, or each field has its own row's group" {
+  marks = ["", "\n", "\r", ",", " ", `"`, "\u{feff}", "x"]
+  whole = "group,name,ra,dec,notes\ndeep,d,1,2,\nwide,w,3,4,\n"
+  for damage in marks.flat_map(a => marks.flat_map(b => marks.map(c => "{a}{b}{c}"))) {
+    for at in 0..=whole.size {
+      text = "{whole[..at]}{damage}{whole[at..]}"
+      fields = read_fields(text, wide_and_deep()) catch _ { continue }
+      expect fields.map(field => field.group) == [1, 0]
+    }
+  }
 }

@@ -41,10 +41,11 @@ fn exposure_cells(survey: Survey, fields: [Field], date: time.Date, entry: Entry
 }
 
 pub fn by_field(survey: Survey, fields: [Field], visible: [Visibility], outcome: Outcome) -> Text {
-  header: List<Text> = [
+  var header: List<Text> = [
     "field", "ra", "dec", "exposures", "nights", "median_gap", "longest_gap", "pairs", "nights_up",
     "nights_up_to_date",
   ]
+  if survey.groups is not none { header.insert(1, "group") }
   var text = row(header + survey.filters.map(filter => "depth_{filter.name}"))
   kept = upkeep.of_fields(visible, outcome.coverage, survey.revisit_nights)
   for at, field in fields {
@@ -62,6 +63,7 @@ pub fn by_field(survey: Survey, fields: [Field], visible: [Visibility], outcome:
       "{kept[at].nights_up}",
       "{kept[at].nights_up_to_date}",
     ]
+    if survey.groups is some(groups) { cells.insert(1, groups[field.group].name) }
     for index, filter in survey.filters {
       cells.push(magnitude(filter.stacked_depth(record.effective_seconds[index])))
     }

@@ -55,6 +55,9 @@ fn FieldRecord.record(edit self, exposure: Exposure, night: Int) -> Second? {
 // These are totals over all fields.
 pub data FilterRecord { exposing_seconds: Int = 0, effective_seconds: F64 = 0.0 }
 
+// A group is charged each of its exposures' seconds, from the pick to the end.
+pub data GroupRecord { charged_seconds: Int = 0 }
+
 // What proofs remember of an exposure. If it completed a pair, `partner` is when the pair's first
 // exposure started.
 pub data Visit { night: Int, field: Size, start: Second, end: Second, partner: Second? }
@@ -82,6 +85,8 @@ pub spec fn share_no_exposure(a: Visit, b: Visit) -> Bool {
 pub type Coverage {
   pub readonly fields: List<FieldRecord>,
   pub readonly filters: List<FilterRecord>,
+  pub readonly groups: List<GroupRecord>,
+  pub readonly group_of: List<Size>,  // For each field.
   pub readonly window: PairWindow,
   pub readonly night: Int = 0,
   latest: Second = Int.min_value(),
@@ -120,7 +125,12 @@ pub type Coverage {
   claim every field in @fields { field.tonight.window == @window }
   claim every visit in @history { visit.start <= @latest }
 
-pub fn Coverage.new(field_count: Size, filter_count: Size, window: PairWindow) -> Coverage {
+pub fn Coverage.new(
+  group_of: [Size],
+  group_count: Size,
+  filter_count: Size,
+  window: PairWindow,
+) -> Coverage {
   claim result.history.is_empty() and result.window == window
 
   untouched = FieldRecord {
@@ -129,11 +139,15 @@ pub fn Coverage.new(field_count: Size, filter_count: Size, window: PairWindow) -
   }
 
   Coverage {
-    fields: List.filled(field_count, untouched),
+    fields: List.filled(group_of.size, untouched),
     filters: List.filled(filter_count, FilterRecord {}),
+    groups: List.filled(group_count, GroupRecord {}),
+    group_of,
     window,
   }
 }
+
+pub fn Coverage.charged_seconds(self) -> Int { @groups.sum(group => group.charged_seconds) }
 
 pub fn Coverage.begin_night(edit self, night: Int) {
   // No pair can reach back to an earlier night.
@@ -155,6 +169,7 @@ pub fn Coverage.record(edit self, exposure: Exposure) -> Second? {
   edit filter = @filters[exposure.filter]
   filter.exposing_seconds += exposure.end - exposure.start
   filter.effective_seconds += exposure.effective_seconds
+  @groups[@group_of[exposure.field]].charged_seconds += exposure.end - exposure.picked_at
 
   partner = @fields[exposure.field].record(exposure, @night)
   @history = proof_only(@history + [exposure.visit(@night, partner)])

@@ -1,5 +1,5 @@
 fn two_fields() -> Coverage {
-  Coverage(2, 2, PairWindow { min_gap_seconds: 100, max_gap_seconds: 200 })
+  Coverage([0, 0], 1, 2, PairWindow { min_gap_seconds: 100, max_gap_seconds: 200 })
 }
 
 fn Coverage.expose(edit self, start: Second, field: Size = 0, filter: Size = 0) -> Second? {

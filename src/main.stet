@@ -84,7 +84,7 @@ fn play_into_drafts(
     outcome
   })
 
-  io.save("{folder}/{draft_of(time_file)}", tables.seconds_by_strategy(nights, outcomes))
+  io.save("{folder}/{draft_of(time_file)}", tables.seconds_by_strategy(plan, nights, outcomes))
   outcomes
 }
 

@@ -637,3 +637,21 @@ test "a field with an unknown group is refused, and so is a group with no fields
       == refusal("listed: group spare has no fields")
   })
 }
+
+test "a group is charged its exposures' seconds, and has a section of the report" with scenarios {
+  with_tool(() => {
+    groups = `{"name": "wide"}, {"name": "deep"}`
+    first = `{"name": "first", "weights": {}}`
+    report = run_groups(groups, first, six_nights, wide_and_deep, "--out run").stdout
+    charged = ["w", "d"].map(
+      letter => table_rows("run/first-exposures.csv")
+        .filter(row => row[2].starts_with(letter))
+        .sum(row => number(row[4]) + number(row[5]))
+    )
+    expect read_file("run/time.csv") is some(text)
+      and text.lines()[0].ends_with(",closed,charged_wide,charged_deep")
+      and text.lines()[1].ends_with(",{charged[0]},{charged[1]}")
+    expect report.lines().filter(line => line.starts_with("Group")) == ["Group wide", "Group deep"]
+    expect cells_of(report, "hours charged") == ["39.1"]
+  })
+}

@@ -16,7 +16,7 @@ table conditions_of(letter: u8) -> Conditions {
 fn play_among(targets: [Direction], seconds: Int, dome: Str, weights: Weights) -> Logbook {
   survey = small_survey()
   var mount = Mount { pointing: overhead(), stopped_at: dusk(), filter: 0 }
-  var coverage = Coverage(targets.size, 2, survey.pair_window)
+  var coverage = Coverage(List.filled(targets.size, 0), 1, 2, survey.pair_window)
   play(
     Scheduler { survey, weights, targets, rising_count: targets.size },
     Span { start: dusk(), end: dusk() + seconds },

@@ -31,7 +31,12 @@ pub fn play(survey: Survey, fields: [Field], weights: Weights) -> Played {
   site = survey.site
   rising_count = fields.count(field => ever_rises(survey, field))
   var weather = Weather(survey.weather, survey.seed), tally = Tally {}
-  var coverage = Coverage(fields.size, survey.filters.size, survey.pair_window)
+  var coverage = Coverage(
+    fields.map(field => field.group),
+    survey.played_groups().size,
+    survey.filters.size,
+    survey.pair_window,
+  )
   var entries = List<(time.Date, Entry)>()
   var stopped_at = darkness.noon_of(site, survey.first_night)
   var pointing = site.zenith_at(stopped_at), filter = 0

@@ -1,6 +1,7 @@
 // The table that compares strategies, with a column for each.
 import unicode
 import ./coverage { Coverage, FieldRecord }
+import ./depth { Filter }
 import ./season { Night, Outcome }
 import ./survey { Field, Survey }
 import ./timesheet { Activity }
@@ -23,7 +24,7 @@ pub fn render(
 
   dark_seconds = nights.sum(night => night.seconds())
   var text = "{nights.size.with_noun("night", "nights")} from {survey.first_night}, "
-    + "with {(F64(dark_seconds) / 3600.0).to_fixed(1)} dark hours and weather seed {survey.seed}\n"
+    + "with {hours(dark_seconds)} dark hours and weather seed {survey.seed}\n"
 
   ranked = visibility.ever_up(visible)
   text.add(fields.size.with_noun("field", "fields"))
@@ -57,34 +58,46 @@ fn column(
     )
   }
 
-  cells
-    + depth_cells(survey, ranked, outcome)
+  kept = upkeep.of_fields(visible, outcome.coverage, survey.revisit_nights)
+  cells += depth_cells(survey, ranked, outcome)
     + visit_cells(ranked, outcome.coverage.fields)
-    + upkeep_cells(upkeep.of_fields(visible, outcome.coverage, survey.revisit_nights))
+    + upkeep_cells(kept)
     + gap_cells(survey, outcome.coverage.fields)
     + pair_cells(outcome.coverage)
+  for at in 0..survey.listed_groups().size {
+    cells += group_cells(survey, at, ranked, kept, outcome.coverage)
+  }
+
+  cells
 }
 
-// A field that was never exposed counts as the shallowest, so neglecting one can't flatter a
-// strategy.
 fn depth_cells(survey: Survey, ranked: [Size], outcome: Outcome) -> Column {
   var cells: Column = [("", ""), ("Stacked depth, in magnitudes", "")]
   for at, filter in survey.filters {
-    stacks =
-      ranked.map(field => outcome.coverage.fields[field].effective_seconds[at]).sorted_by(s => s)
-    for (label, rank) in [("median field", 50), ("10th percentile", 10)] {
-      cell = if percentile(stacks, rank) is some(seconds)
-          and filter.stacked_depth(seconds) is some(depth) {
-        depth.to_fixed(2)
-      } else {
-        no_value
-      }
-
-      cells.push(("  {filter.name}, {label}", cell))
-    }
+    stacks = ranked.map(field => outcome.coverage.fields[field].effective_seconds[at])
+    cells += stack_cells(filter, stacks)
 
     exposing = outcome.coverage.filters[at].exposing_seconds
     cells.push(("  {filter.name}, share of exposing", percent(exposing, outcome.tally.exposing)))
+  }
+
+  cells
+}
+
+// `stacks` has each field's effective seconds. A field that was never exposed counts as the
+// shallowest, so neglecting one can't flatter a strategy.
+fn stack_cells(filter: Filter, stacks: [F64]) -> Column {
+  ascending = stacks.sorted_by(seconds => seconds)
+  var cells: Column = []
+  for (label, rank) in [("median field", 50), ("10th percentile", 10)] {
+    cell = if percentile(ascending, rank) is some(seconds)
+        and filter.stacked_depth(seconds) is some(depth) {
+      depth.to_fixed(2)
+    } else {
+      no_value
+    }
+
+    cells.push(("  {filter.name}, {label}", cell))
   }
 
   cells
@@ -151,6 +164,39 @@ fn pair_cells(coverage: Coverage) -> Column {
   ]
 }
 
+// `number` is the group's position. `ranked` and `kept` cover the whole survey.
+fn group_cells(
+  survey: Survey,
+  number: Size,
+  ranked: [Size],
+  kept: [Upkeep],
+  coverage: Coverage,
+) -> Column {
+  group = survey.listed_groups()[number]
+  charged = coverage.groups[number].charged_seconds
+  var cells: Column = [
+    ("", ""),
+    ("Group {group.name}", ""),
+    ("  hours charged", hours(charged)),
+    ("  share of charged time", percent(charged, coverage.charged_seconds())),
+  ]
+
+  // A field that's never up is never exposed, so it would add nothing to any row.
+  members = ranked.filter(field => coverage.group_of[field] == number)
+  for at, filter in survey.filters {
+    stacks = members.map(field => coverage.fields[field].effective_seconds[at])
+    cells += stack_cells(filter, stacks)
+  }
+
+  last_night = members.filter_map(field => coverage.fields[field].nights.last()).max()
+  cells += upkeep_cells(members.map(field => kept[field]))
+  cells.push(("  pairs completed", count(members.sum(field => coverage.fields[field].pairs))))
+  cells.push(
+    ("  last night exposed", last_night.map(night => "{survey.date_of(night)}") else no_value)
+  )
+  cells
+}
+
 // Returns the smallest item that at least `rank` percent of the items don't exceed.
 pub fn percentile<T: Copy>(ascending: [T], rank: Int) -> T? {
   require 1 <= rank <= 100
@@ -160,6 +206,8 @@ pub fn percentile<T: Copy>(ascending: [T], rank: Int) -> T? {
 }
 
 fn count(number: Int?) -> Text { number.map(n => n.with_commas()) else no_value }
+
+fn hours(seconds: Int) -> Text { (F64(seconds) / 3600.0).to_fixed(1) }
 
 fn percent(part: Int, whole: Int) -> Text {
   if whole == 0 { no_value } else { "{(100.0 * F64(part) / F64(whole)).to_fixed(1)}%" }

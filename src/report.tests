@@ -1,5 +1,6 @@
 import ./coverage { Coverage, Exposure }
 import ./fixtures { small_survey }
+import ./group { Group }
 import ./timesheet { Span, Tally }
 
 test "percentiles are by nearest rank" {
@@ -11,8 +12,8 @@ test "percentiles are by nearest rank" {
 
 // Field 0 is seen on nights 0, 1 and 8, with a pair on the first. Field 1 is seen on nights 1
 // and 4.
-fn busy() -> Outcome {
-  var coverage = Coverage(4, 2, small_survey().pair_window)
+fn busy(group_of: [Size] = [0, 0, 0, 0], group_count: Size = 1) -> Outcome {
+  var coverage = Coverage(group_of, group_count, 2, small_survey().pair_window)
   for (night, second, field) in [
     (0, 0, 0),
     (0, 1500, 0),
@@ -46,7 +47,7 @@ test "the report's numbers match a season worked out by hand" {
   lazy = Outcome {
     strategy: "lazy",
     tally: Tally { idle: 3600, closed: 3600 },
-    coverage: Coverage(4, 2, survey.pair_window),
+    coverage: Coverage([0, 0, 0, 0], 1, 2, survey.pair_window),
   }
 
   // The first field is up to date on nights 0 to 3 and 8, and the second on nights 1 to 5.
@@ -106,4 +107,22 @@ test "fields are ranked by their share of nights up to date, and pooled by their
 
   expect upkeep_cells(fields).map(((_, cell)) => cell) == ["27.2%", "33.3%"]
   expect upkeep_cells([Upkeep {}]).map(((_, cell)) => cell) == ["-", "-"]
+}
+
+test "a group's section covers its own fields, and has no values if none is ever up" {
+  survey = Survey { ..small_survey(), groups: ["rest", "one", "north"].map(name => Group { name }) }
+  coverage = busy([1, 0, 0, 2], 3).coverage
+  kept = [(9, 5), (6, 5), (2, 0), (0, 0)].map(((nights_up, nights_up_to_date)) => Upkeep {
+    nights_up,
+    nights_up_to_date,
+  })
+
+  (number, expected) = each(
+    (0, "0.2 33.3% - - - - 62.5% 0.0% 0 2027-01-14"),
+    (1, "0.3 66.7% 26.13 26.13 - - 55.6% 55.6% 1 2027-01-18"),
+    (2, "0.0 0.0% - - - - - - 0 -"),
+  )
+
+  cells = group_cells(survey, number, [0, 1, 2], kept, coverage)
+  expect cells[2..].map(((_, cell)) => cell).join(" ") == expected
 }

@@ -20,7 +20,7 @@ fn midnight() -> Situation {
   }
 }
 
-fn untouched() -> Coverage { Coverage(3, 2, small_survey().pair_window) }
+fn untouched() -> Coverage { Coverage([0, 0, 0], 1, 2, small_survey().pair_window) }
 
 fn Coverage.expose(edit self, field: Size, start: Second, filter: Size = 0) {
   _ = @record(Exposure {
@@ -175,7 +175,8 @@ test "skipping hopeless candidates never changes the choice" (seed: Int) {
   }
 
   scheduler = Scheduler { survey, weights, targets, rising_count: 1 + rng.below(targets.size) }
-  var coverage = Coverage(targets.size, 2, survey.pair_window), time = rng.below(2_000_000_000)
+  var coverage = Coverage(List.filled(targets.size, 0), 1, 2, survey.pair_window)
+  var time = rng.below(2_000_000_000)
   for step in 0..80 {
     if step % 10 == 0 { coverage.begin_night(step / 10) }
     time += 300 + rng.below(300)

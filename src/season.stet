@@ -112,7 +112,12 @@ pub fn play<E>(
   began = nights[0].noon
   var mount = Mount { pointing: survey.site.zenith_at(began), stopped_at: began, filter: 0 }
   var weather = Weather(survey.weather, survey.seed), tally = Tally {}
-  var coverage = Coverage(fields.size, survey.filters.size, survey.pair_window)
+  var coverage = Coverage(
+    fields.map(field => field.group),
+    survey.played_groups().size,
+    survey.filters.size,
+    survey.pair_window,
+  )
 
   for number, tonight in nights {
     invariant pass_on.calls.size == coverage.history.size

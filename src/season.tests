@@ -93,8 +93,8 @@ fn expect_sound_pairs(window: PairWindow, season: Played) {
   expect season.outcome.coverage.fields.sum(field => field.pairs) == pairs
 }
 
-// Works out each field's and each filter's totals again from the exposures.
-fn expect_totals(survey: Survey, season: Played) {
+// Works out each field's, group's and filter's totals again from the exposures.
+fn expect_totals(survey: Survey, fields: [Field], season: Played) {
   coverage = season.outcome.coverage
   for field, record in coverage.fields {
     own = season.entries.filter(((_, entry)) => entry.exposure.field == field)
@@ -110,6 +110,13 @@ fn expect_totals(survey: Survey, season: Played) {
   }
 
   exposures = season.entries.map(((_, entry)) => entry.exposure)
+  for group, record in coverage.groups {
+    own = exposures.filter(exposure => fields[exposure.field].group == group)
+    expect record.charged_seconds == own.sum(exposure => exposure.end - exposure.picked_at)
+  }
+
+  tally = season.outcome.tally
+  expect coverage.charged_seconds() == tally.moving + tally.changing_filters + tally.exposing
   for filter, record in coverage.filters {
     own = exposures.filter(exposure => exposure.filter == filter)
     expect record.exposing_seconds == own.size * survey.filters[filter].exposure_seconds
@@ -137,7 +144,7 @@ fn audit(survey: Survey, weights: Weights) -> Played {
   expect_within_limits(survey, fields, season)
   expect_counted_once(survey, season)
   expect_sound_pairs(survey.pair_window, season)
-  expect_totals(survey, season)
+  expect_totals(survey, fields, season)
   expect_up_when_exposed(survey, fields, season)
   expect_plain(survey, fields, weights, season)
   season

@@ -74,11 +74,17 @@ pub fn by_field(survey: Survey, fields: [Field], visible: [Visibility], outcome:
   text
 }
 
-pub fn seconds_by_strategy(nights: [Night], outcomes: [Outcome]) -> Text {
+pub fn seconds_by_strategy(survey: Survey, nights: [Night], outcomes: [Outcome]) -> Text {
   dark = nights.sum(night => night.seconds())
-  var text = "strategy,dark,{Activity.all.map(activity => activity.name).join(",")}\n"
+  var text = "strategy,dark,{Activity.all.map(activity => activity.name).join(",")}"
+  for group in survey.listed_groups() { text.add(",charged_{group.name}") }
+  text.add("\n")
   for outcome in outcomes {
-    seconds = Activity.all.map(activity => "{outcome.tally.of(activity)}")
+    var seconds = Activity.all.map(activity => "{outcome.tally.of(activity)}")
+    for at in 0..survey.listed_groups().size {
+      seconds.push("{outcome.coverage.groups[at].charged_seconds}")
+    }
+
     text.add("{outcome.strategy},{dark},{seconds.join(",")}\n")
   }
 

@@ -53,10 +53,13 @@ fn FieldRecord.record(edit self, exposure: Exposure, night: Int) -> Second? {
 }
 
 // These are totals over all fields.
-pub data FilterRecord { exposing_seconds: Int = 0, effective_seconds: F64 = 0.0 }
+pub data FilterRecord { exposing_seconds: Int = 0 }
 
-// A group is charged each of its exposures' seconds, from the pick to the end.
-pub data GroupRecord { charged_seconds: Int = 0 }
+// These are totals over one group's fields.
+pub data GroupRecord {
+  charged_seconds: Int = 0,      // From each exposure's pick to its end.
+  effective_seconds: List<F64>,  // For each filter.
+}
 
 // What proofs remember of an exposure. If it completed a pair, `partner` is when the pair's first
 // exposure started.
@@ -141,7 +144,9 @@ pub fn Coverage.new(
   Coverage {
     fields: List.filled(group_of.size, untouched),
     filters: List.filled(filter_count, FilterRecord {}),
-    groups: List.filled(group_count, GroupRecord {}),
+    groups: List.filled(group_count, GroupRecord {
+      effective_seconds: List.filled(filter_count, 0.0),
+    }),
     group_of,
     window,
   }
@@ -166,10 +171,10 @@ pub fn Coverage.record(edit self, exposure: Exposure) -> Second? {
   claim @night == old @night and @window == old @window
 
   @latest = exposure.start
-  edit filter = @filters[exposure.filter]
-  filter.exposing_seconds += exposure.end - exposure.start
-  filter.effective_seconds += exposure.effective_seconds
-  @groups[@group_of[exposure.field]].charged_seconds += exposure.end - exposure.picked_at
+  @filters[exposure.filter].exposing_seconds += exposure.end - exposure.start
+  edit group = @groups[@group_of[exposure.field]]
+  group.charged_seconds += exposure.end - exposure.picked_at
+  group.effective_seconds[exposure.filter] += exposure.effective_seconds
 
   partner = @fields[exposure.field].record(exposure, @night)
   @history = proof_only(@history + [exposure.visit(@night, partner)])

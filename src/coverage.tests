@@ -19,7 +19,8 @@ test "depth adds up by field and by filter" {
   _ = coverage.expose(40)
   _ = coverage.expose(80, field: 1, filter: 1)
   expect coverage.fields.map(field => field.effective_seconds) == [[25.0, 0.0], [0.0, 12.5]]
-  expect coverage.filters[0] == FilterRecord { exposing_seconds: 60, effective_seconds: 25.0 }
+  expect coverage.filters[0] == FilterRecord { exposing_seconds: 60 }
+  expect coverage.groups == [GroupRecord { charged_seconds: 90, effective_seconds: [25.0, 12.5] }]
 }
 
 test "gaps are between nights, however many exposures each has" {

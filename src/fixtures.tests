@@ -1,9 +1,11 @@
 // Values that several modules' tests share.
+import random
 import time
 import ./depth { Filter }
+import ./group { Group, Groups }
 import ./pairs { PairWindow }
 import ./sky { Second, Site }
-import ./survey { Field, Strategy, Survey, Weights }
+import ./survey { Field, Nights, Strategy, Survey, Weights }
 import ./telescope { Telescope }
 import ./weather { Climate }
 
@@ -66,11 +68,22 @@ pub fn small_survey() -> Survey {
   }
 }
 
-// Spreads fields evenly over the whole sky.
-pub fn scattered_fields(count: Size) -> List<Field> {
+// Returns up to three groups for the small survey, or none.
+pub fn draw_groups(edit rng: random.Rng) -> Groups? {
+  groups = List.filled_by(rng.below(4), at => Group {
+    name: "g{at}",
+    revisit_nights: if rng.chance(0.5) { Nights(1 + rng.below(5)) } else { none },
+  })
+
+  Groups.of(groups)
+}
+
+// Spreads fields evenly over the whole sky, and deals them to the groups in turn.
+pub fn scattered_fields(count: Size, group_count: Size = 1) -> List<Field> {
   List.filled_by(count, at => Field {
     name: "f{at}",
     ra: (F64(at) * 137.508).floor_mod(360.0),
     dec: ((2.0 * F64(at) + 1.0) / F64(count) - 1.0).asin().to_degrees(),
+    group: at % group_count,
   })
 }

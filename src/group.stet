@@ -1,8 +1,8 @@
 // A group of fields, which has terms of its own.
 import json { Json }
-import ./survey { BadInput, Name }
+import ./survey { BadInput, Name, Nights }
 
-pub data Group is Json { name: Name }
+pub data Group is Json { name: Name, revisit_nights: Nights? = none }
 
 pub type Groups = List<Group> where not it.is_empty(), "must list one or more"
 

@@ -655,3 +655,82 @@ test "a group is charged its exposures' seconds, and has a section of the report
     expect cells_of(report, "hours charged") == ["39.1"]
   })
 }
+
+test "a group has its own revisit_nights, and its own average for evenness" with scenarios {
+  groups = `{"name": "slow", "revisit_nights": 5}, {"name": "usual"}, `
+    + `{"name": "nightly", "revisit_nights": 1}`
+  strategies = `{"name": "cadence", "weights": {"revisit": 1}}, `
+    + `{"name": "mixed", "weights": {"revisit": 1, "evenness": 0.5}}`
+  changes = [("2027-01-01", "2027-01-02"), (`"nights": 10`, `"nights": 8`), ("1800", "7200")]
+  fields = "s1,108,-33,slow\ns2,108,-35,slow\ns3,104,-40,slow\nu1,121,-49,usual\n"
+    + "u2,120,-40,usual\nlow,100,70,usual\nn1,120,-39,nightly\nn2,100,-39,nightly"
+  with_tool(() => {
+    expect run_groups(groups, strategies, changes, fields) == printed("""
+      8 nights from 2027-01-02, with 54.8 dark hours and weather seed 1
+      8 fields, with 1 never up and left out of the percentiles
+
+                                         cadence       mixed
+      Share of the dark time
+        exposing                           87.6%       87.6%
+        moving                              0.1%        0.1%
+        changing filters                    0.0%        0.0%
+        idle                               12.3%       12.3%
+        closed                              0.0%        0.0%
+
+      Stacked depth, in magnitudes
+        r, median field                    24.44       24.46
+        r, 10th percentile                 24.28       24.32
+        r, share of exposing              100.0%      100.0%
+
+      Visits
+        exposures                             24          24
+        fields never visited                   1           1
+        nights seen, median field              3           3
+        nights seen, 10th percentile           2           2
+        up to date, all fields             87.5%       87.5%
+        up to date, 10th percentile        50.0%       62.5%
+
+      Gaps between visits, in nights
+        median                                 2           2
+        90th percentile                        5           5
+        longest                                5           5
+        3 or fewer                         82.4%       82.4%
+
+      Same-night pairs
+        completed                              0           0
+        exposures in a pair                 0.0%        0.0%
+        a field's nights with a pair        0.0%        0.0%
+
+      Group slow
+        hours charged                       14.0        14.0
+        share of charged time              29.2%       29.2%
+        r, median field                    24.32       24.32
+        r, 10th percentile                 24.28       24.32
+        up to date, all fields            100.0%      100.0%
+        up to date, 10th percentile       100.0%      100.0%
+        pairs completed                        0           0
+        last night exposed            2027-01-09  2027-01-09
+
+      Group usual
+        hours charged                       12.0        12.0
+        share of charged time              25.0%       25.0%
+        r, median field                    24.42       24.42
+        r, 10th percentile                 24.42       24.42
+        up to date, all fields             87.5%       87.5%
+        up to date, 10th percentile        87.5%       87.5%
+        pairs completed                        0           0
+        last night exposed            2027-01-09  2027-01-09
+
+      Group nightly
+        hours charged                       22.0        22.0
+        share of charged time              45.8%       45.8%
+        r, median field                    24.65       24.78
+        r, 10th percentile                 24.65       24.78
+        up to date, all fields             68.8%       68.8%
+        up to date, 10th percentile        50.0%       62.5%
+        pairs completed                        0           0
+        last night exposed            2027-01-09  2027-01-09
+
+      """)
+  })
+}

@@ -18,7 +18,7 @@ fn play_among(targets: [Direction], seconds: Int, dome: Str, weights: Weights) -
   var mount = Mount { pointing: overhead(), stopped_at: dusk(), filter: 0 }
   var coverage = Coverage(List.filled(targets.size, 0), 1, 2, survey.pair_window)
   play(
-    Scheduler { survey, weights, targets, rising_count: targets.size },
+    Scheduler { survey, weights, targets, rising_counts: [targets.size] },
     Span { start: dusk(), end: dusk() + seconds },
     DayWeather { noon: dusk(), steps: dome.bytes.map(letter => conditions_of(letter)) },
     edit mount,

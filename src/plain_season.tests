@@ -29,7 +29,10 @@ fn ever_rises(survey: Survey, field: Field) -> Bool {
 
 pub fn play(survey: Survey, fields: [Field], weights: Weights) -> Played {
   site = survey.site
-  rising_count = fields.count(field => ever_rises(survey, field))
+  rising_counts: List<Size> = List.filled_by(
+    survey.played_groups().size,
+    group => fields.count(field => field.group == group and ever_rises(survey, field)),
+  )
   var weather = Weather(survey.weather, survey.seed), tally = Tally {}
   var coverage = Coverage(
     fields.map(field => field.group),
@@ -46,7 +49,7 @@ pub fn play(survey: Survey, fields: [Field], weights: Weights) -> Played {
     noon = darkness.noon_of(site, date)
     day = weather.next_day(noon, date.month)
     targets = sky.precessed(fields.map(field => Direction.of_degrees(field.ra, field.dec)), noon)
-    scheduler = Scheduler { survey, weights, targets, rising_count }
+    scheduler = Scheduler { survey, weights, targets, rising_counts }
     coverage.begin_night(number)
 
     for span in darkness.dark_spans(site, noon, survey.night_sun_altitude) {

@@ -58,7 +58,7 @@ fn column(
     )
   }
 
-  kept = upkeep.of_fields(visible, outcome.coverage, survey.revisit_nights)
+  kept = upkeep.of_fields(visible, outcome.coverage, survey)
   cells += depth_cells(survey, ranked, outcome)
     + visit_cells(ranked, outcome.coverage.fields)
     + upkeep_cells(kept)

@@ -15,7 +15,8 @@ pub data Scheduler {
   survey: read Survey,
   weights: Weights,
   targets: [Direction],  // Each field's direction on that date.
-  rising_count: Size,    // How many of them get above the altitude limit during the season.
+  // How many of each group's get above the altitude limit during the season.
+  rising_counts: [Size],
 }
 
 // `deadline` is when the dome closes or the night ends.
@@ -58,14 +59,17 @@ fn score(weights: Weights, merits: Merits) -> F64 {
     - weights.filter_change / 60.0 * merits.change_seconds
 }
 
-// The part of a choice that depends only on the filter.
+// The part of a choice that depends only on the filter and the group.
 data FilterOutlook {
   ceiling: QualityCeiling,
-  average_depth: F64,  // In effective seconds, of the fields that rise.
+  average_depth: F64,  // In effective seconds, of the group's fields that rise.
   exposure_seconds: F64,
   hours_behind: F64,
   change_seconds: F64,
 }
+
+// The part that a group's fields share.
+data GroupOutlook { filters: List<FilterOutlook>, revisit_nights: F64 }
 
 // The part that depends only on the field.
 data FieldOutlook {
@@ -98,7 +102,7 @@ inline fn FieldOutlook.hoped(self, filter: Size, outlook: FilterOutlook) -> Meri
 pub fn Scheduler.choose(self, now: Situation, coverage: Coverage) -> Pick? {
   claim if result is some(pick) { @allows(pick, now) }
 
-  outlooks = List.filled_by(@survey.filters.size, filter => @outlook(filter, now, coverage))
+  groups = @outlooks(now, coverage)
   too_low = @survey.telescope.min_altitude.to_radians().sin() - 1e-9
   var best: Pick? = none, best_score = -F64.infinity()
   for field, target in @targets {
@@ -106,11 +110,12 @@ pub fn Scheduler.choose(self, now: Situation, coverage: Coverage) -> Pick? {
     if height < too_low { continue }
 
     record = coverage.fields[field]
+    group = groups[coverage.group_of[field]]
     prospect = FieldOutlook {
       airmass_ratio: depth.least_airmass(target, now.sky.zenith) / depth.airmass(height),
       moon_cosine: target.dot(now.sky.moon),
       depths: record.effective_seconds,
-      urgency: @urgency(record, coverage.night),
+      urgency: group.urgency(record, coverage.night),
       // A pair has to be due already, or a needless filter change would be a way to wait for it.
       is_pair_due: record.tonight.is_due(now.sky.time),
       least_move_seconds: @survey.telescope.least_move_seconds(now.pointing, target),
@@ -119,12 +124,12 @@ pub fn Scheduler.choose(self, now: Situation, coverage: Coverage) -> Pick? {
     // Don't merge these loops. The compiler hoists the trigonometry of `assess` out of the second,
     // so it would then be done for every field.
     var has_hope = false
-    for filter, outlook in outlooks {
+    for filter, outlook in group.filters {
       if score(@weights, prospect.hoped(filter, outlook)) > best_score { has_hope = true }
     }
 
     if not has_hope { continue }
-    for filter, outlook in outlooks {
+    for filter, outlook in group.filters {
       hoped = prospect.hoped(filter, outlook)
       if score(@weights, hoped) <= best_score { continue }
 
@@ -173,14 +178,23 @@ fn Scheduler.priced(self, field: Size, filter: Size, now: Situation) -> Pick {
   }
 }
 
-fn Scheduler.outlook(self, filter: Size, now: Situation, coverage: Coverage) -> FilterOutlook {
-  FilterOutlook {
-    ceiling: @survey.filters[filter].quality_ceiling(now.sky, now.conditions),
-    average_depth: coverage.filters[filter].effective_seconds / F64(max(@rising_count, 1)),
-    exposure_seconds: F64(@survey.filters[filter].exposure_seconds),
-    hours_behind: @hours_behind(filter, coverage),
-    change_seconds: F64(@survey.telescope.change_seconds(now.filter, filter)),
-  }
+fn Scheduler.outlooks(self, now: Situation, coverage: Coverage) -> List<GroupOutlook> {
+  ceilings = @survey.filters.map(filter => filter.quality_ceiling(now.sky, now.conditions))
+  List.filled_by(coverage.groups.size, group => {
+    var filters = List<FilterOutlook>()
+    for at, filter in @survey.filters {
+      filters.push(FilterOutlook {
+        ceiling: ceilings[at],
+        average_depth: coverage.groups[group].effective_seconds[at]
+          / F64(max(@rising_counts[group], 1)),
+        exposure_seconds: F64(filter.exposure_seconds),
+        hours_behind: @hours_behind(at, coverage),
+        change_seconds: F64(@survey.telescope.change_seconds(now.filter, at)),
+      })
+    }
+
+    GroupOutlook { filters, revisit_nights: F64(@survey.revisit_nights_of(group)) }
+  })
 }
 
 // Runs from -1, for a field that's far deeper in this filter than the average, to 1.
@@ -188,9 +202,9 @@ fn FilterOutlook.shallowness(self, own_depth: F64) -> F64 {
   (@average_depth - own_depth) / (@average_depth + own_depth + @exposure_seconds)
 }
 
-fn Scheduler.urgency(self, record: FieldRecord, night: Int) -> F64 {
+fn GroupOutlook.urgency(self, record: FieldRecord, night: Int) -> F64 {
   last = record.nights.last() else return max_urgency
-  min(F64(night - last) / F64(@survey.revisit_nights), max_urgency)
+  min(F64(night - last) / @revisit_nights, max_urgency)
 }
 
 // Returns how far a filter's exposing time is short of its share.

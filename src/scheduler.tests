@@ -1,6 +1,7 @@
 import random
 import ./coverage { Exposure }
-import ./fixtures { scattered_fields, small_survey }
+import ./group { Group }
+import ./fixtures { draw_groups, scattered_fields, small_survey }
 
 fn on_equator(degrees: F64) -> Direction { Direction.of_degrees(degrees, 0.0) }
 
@@ -41,7 +42,7 @@ fn pick_for(
 ) -> Pick? {
   survey = small_survey()
   targets = [on_equator(40.0), on_equator(-10.0), on_equator(65.0)]
-  Scheduler { survey, weights, targets, rising_count: 3 }.choose(now, coverage)
+  Scheduler { survey, weights, targets, rising_counts: [3] }.choose(now, coverage)
 }
 
 test "a tie goes to the first field and filter, and the pick has its price" {
@@ -110,10 +111,12 @@ test "an exposure has to end by the deadline" {
 
 // Scores every candidate in full, as README.md describes it.
 fn plain_choice(scheduler: Scheduler, now: Situation, coverage: Coverage) -> Pick? {
-  Scheduler { survey, weights, targets, rising_count } = scheduler
+  Scheduler { survey, weights, targets, rising_counts } = scheduler
   var best: Pick? = none, best_score = -F64.infinity()
   for field, target in targets {
     record = coverage.fields[field]
+    number = coverage.group_of[field]
+    group = if survey.groups is some(groups) { groups[number] } else { Group { name: "any" } }
     for index, filter in survey.filters {
       move = survey.telescope.move_seconds(now.pointing, target)
       change = if index == now.filter { 0 } else { survey.telescope.filter_change_seconds }
@@ -122,7 +125,12 @@ fn plain_choice(scheduler: Scheduler, now: Situation, coverage: Coverage) -> Pic
       if not survey.telescope.may_follow(target, now.sky, seconds) { continue }
 
       own = record.effective_seconds[index]
-      average = coverage.fields.sum(other => other.effective_seconds[index]) / F64(rising_count)
+      var pooled = 0.0
+      for other, its in coverage.fields {
+        if coverage.group_of[other] == number { pooled += its.effective_seconds[index] }
+      }
+
+      average = pooled / F64(rising_counts[number])
       waited = record.nights.last().map(last => coverage.night - last) else 1_000_000
       is_due =
         record.tonight.is_due(now.sky.time) and record.tonight.is_due(now.sky.time + move + change)
@@ -130,7 +138,10 @@ fn plain_choice(scheduler: Scheduler, now: Situation, coverage: Coverage) -> Pic
         / survey.filters.sum(other => F64(other.share))
       total = weights.depth * filter.quality(target, now.sky, now.conditions)
         + weights.evenness * (average - own) / (average + own + F64(filter.exposure_seconds))
-        + weights.revisit * min(F64(waited) / F64(survey.revisit_nights), 2.0)
+        + weights.revisit * min(
+          F64(waited) / F64(group.revisit_nights else survey.revisit_nights),
+          2.0,
+        )
         + (if is_due { F64(weights.pair) } else { 0.0 })
         + weights.filter_share * (fair_share - F64(coverage.filters[index].exposing_seconds))
           / 3600.0
@@ -163,7 +174,10 @@ test "skipping hopeless candidates never changes the choice" (seed: Int) {
   survey.site.latitude = 160.0 * rng.float() - 80.0
   survey.revisit_nights = 1 + rng.below(5)
   survey.filters[1].share = 0.5 + rng.float()
-  targets = scattered_fields(60).map(field => Direction.of_degrees(field.ra, field.dec))
+  survey.groups = draw_groups(edit rng)
+  group_count = survey.played_groups().size
+  fields = scattered_fields(60, group_count)
+  targets = fields.map(field => Direction.of_degrees(field.ra, field.dec))
   weights = Weights {
     depth: draw_weight(edit rng),
     evenness: draw_weight(edit rng),
@@ -174,8 +188,9 @@ test "skipping hopeless candidates never changes the choice" (seed: Int) {
     filter_change: draw_weight(edit rng),
   }
 
-  scheduler = Scheduler { survey, weights, targets, rising_count: 1 + rng.below(targets.size) }
-  var coverage = Coverage(List.filled(targets.size, 0), 1, 2, survey.pair_window)
+  rising_counts = List.filled_by(group_count, _ => Size(1 + rng.below(targets.size)))
+  scheduler = Scheduler { survey, weights, targets, rising_counts }
+  var coverage = Coverage(fields.map(field => field.group), group_count, 2, survey.pair_window)
   var time = rng.below(2_000_000_000)
   for step in 0..80 {
     if step % 10 == 0 { coverage.begin_night(step / 10) }

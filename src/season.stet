@@ -108,7 +108,8 @@ pub fn play<E>(
   }
 
   catalog = fields.map(field => Direction.of_degrees(field.ra, field.dec))
-  rising_count = rising_fields(survey, fields, nights).size
+  var rising_counts = List.filled(survey.played_groups().size, Size(0))
+  for field in rising_fields(survey, fields, nights) { rising_counts[fields[field].group] += 1 }
   began = nights[0].noon
   var mount = Mount { pointing: survey.site.zenith_at(began), stopped_at: began, filter: 0 }
   var weather = Weather(survey.weather, survey.seed), tally = Tally {}
@@ -127,7 +128,7 @@ pub fn play<E>(
     invariant every visit in coverage.history { is_in_its_night(visit, nights) }
 
     targets = sky.precessed(catalog, tonight.noon)
-    scheduler = Scheduler { survey, weights: strategy.weights, targets, rising_count }
+    scheduler = Scheduler { survey, weights: strategy.weights, targets, rising_counts }
     day = weather.next_day(tonight.noon, tonight.date.month)
     coverage.begin_night(number)
     for span in tonight.dark {

@@ -1,6 +1,7 @@
 // These tests audit whole seasons from their exposures, and compare them with a plain version.
+import random
 import ./coverage { Exposure }
-import ./fixtures { balanced, scattered_fields, small_survey }
+import ./fixtures { balanced, draw_groups, scattered_fields, small_survey }
 import ./numbers { Fraction }
 import ./pairs { PairWindow }
 import ./plain_season { Played }
@@ -113,6 +114,10 @@ fn expect_totals(survey: Survey, fields: [Field], season: Played) {
   for group, record in coverage.groups {
     own = exposures.filter(exposure => fields[exposure.field].group == group)
     expect record.charged_seconds == own.sum(exposure => exposure.end - exposure.picked_at)
+    for filter, seconds in record.effective_seconds {
+      stack = own.filter(exposure => exposure.filter == filter)
+      expect seconds == stack.sum(exposure => exposure.effective_seconds)
+    }
   }
 
   tally = season.outcome.tally
@@ -120,7 +125,6 @@ fn expect_totals(survey: Survey, fields: [Field], season: Played) {
   for filter, record in coverage.filters {
     own = exposures.filter(exposure => exposure.filter == filter)
     expect record.exposing_seconds == own.size * survey.filters[filter].exposure_seconds
-    expect record.effective_seconds == own.sum(exposure => exposure.effective_seconds)
   }
 }
 
@@ -139,7 +143,7 @@ fn expect_plain(survey: Survey, fields: [Field], weights: Weights, season: Playe
 }
 
 fn audit(survey: Survey, weights: Weights) -> Played {
-  fields = scattered_fields(30)
+  fields = scattered_fields(30, survey.played_groups().size)
   season = played(survey, fields, weights)
   expect_within_limits(survey, fields, season)
   expect_counted_once(survey, season)
@@ -206,6 +210,22 @@ test "any site, date, telescope and weights keep the rules" (
     filter_share: F64(levels[10]),
     move: F64(levels[11]),
   })
+}
+
+test "any groups keep the rules" (seed: Int, levels: [Level; 7]) {
+  set_time_limit(120s)
+  var rng = random.new(seed)
+  _ = audit(
+    Survey { ..small_survey(), nights: 2, seed, groups: draw_groups(edit rng) },
+    Weights {
+      depth: F64(levels[0]),
+      evenness: F64(levels[1]),
+      revisit: F64(levels[2]),
+      pair: 100.0 * F64(levels[3]),
+      filter_share: F64(levels[4]),
+      move: F64(levels[5]),
+    },
+  )
 }
 
 test "a night in two parts keeps the rules" {
@@ -277,7 +297,9 @@ test "fields that are always too low change nothing about the others" (
   positions: [u8; 3],
   levels: [Level; 7],
 ) {
-  survey = Survey { ..small_survey(), nights: 2, seed }
+  var rng = random.new(seed)
+  survey = Survey { ..small_survey(), nights: 2, seed, groups: draw_groups(edit rng) }
+  group_count = survey.played_groups().size
   weights = Weights {
     depth: F64(levels[0]),
     evenness: F64(levels[1]),
@@ -289,10 +311,16 @@ test "fields that are always too low change nothing about the others" (
   }
 
   // From this site, a field is high enough up to a declination of 29.76.
-  reachable = scattered_fields(30).filter(field => field.dec < 29.0)
+  reachable = scattered_fields(30, group_count).filter(field => field.dec < 29.0)
   var padded = copy reachable
   for at, position in positions {
-    north = Field { name: "north{at}", ra: F64(position), dec: 30.0 + 30.0 * F64(at) }
+    north = Field {
+      name: "north{at}",
+      ra: F64(position),
+      dec: 30.0 + 30.0 * F64(at),
+      group: Int(position) % group_count,
+    }
+
     padded.insert(Int(position) % (padded.size + 1), north)
   }
 

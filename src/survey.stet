@@ -69,6 +69,10 @@ pub fn Survey.listed_groups(self) -> [Group] {
   if @groups is some(listed) { listed } else { [] }
 }
 
+pub fn Survey.revisit_nights_of(self, number: Size) -> Nights {
+  @played_groups()[number].revisit_nights else @revisit_nights
+}
+
 pub type RightAscension = F64 where 0.0 <= it <= 360.0, "must be from 0 to 360 degrees"
 pub type FieldName = Text where not it.is_blank(), "can't be blank"
 

@@ -47,7 +47,7 @@ pub fn by_field(survey: Survey, fields: [Field], visible: [Visibility], outcome:
   ]
   if survey.groups is not none { header.insert(1, "group") }
   var text = row(header + survey.filters.map(filter => "depth_{filter.name}"))
-  kept = upkeep.of_fields(visible, outcome.coverage, survey.revisit_nights)
+  kept = upkeep.of_fields(visible, outcome.coverage, survey)
   for at, field in fields {
     record = outcome.coverage.fields[at]
     gaps = record.gaps().sorted()

@@ -1,6 +1,6 @@
 // How well a strategy keeps a field under watch, on the nights when the field is up.
 import ./coverage { Coverage }
-import ./survey { Nights }
+import ./survey { Nights, Survey }
 import ./visibility { Visibility }
 
 pub data Upkeep { nights_up: Int = 0, nights_up_to_date: Int = 0 }
@@ -51,6 +51,9 @@ pub proof fn skipping_never_helps(is_up: [Bool], fewer: [Int], exposed: [Int], r
   }
 }
 
-pub fn of_fields(visible: [Visibility], coverage: Coverage, revisit: Nights) -> List<Upkeep> {
-  List.filled_by(visible.size, at => Upkeep.of(visible[at], coverage.fields[at].nights, revisit))
+pub fn of_fields(visible: [Visibility], coverage: Coverage, survey: Survey) -> List<Upkeep> {
+  List.filled_by(visible.size, at => {
+    revisit = survey.revisit_nights_of(coverage.group_of[at])
+    Upkeep.of(visible[at], coverage.fields[at].nights, revisit)
+  })
 }

@@ -68,14 +68,25 @@ pub fn small_survey() -> Survey {
   }
 }
 
+fn draw_group(name: Str, edit rng: random.Rng) -> Group {
+  var group = Group { name }
+  if rng.chance(0.5) { group.revisit_nights = Nights(1 + rng.below(5)) }
+  choices: List<List<Text>> = [["g"], ["z"], ["z", "g"]]
+  if rng.chance(0.5) { group.filters = choices[rng.below(3)] }
+
+  // A few exposures reach these goals.
+  for filter in [blue(), red()] {
+    if group.uses_filter(filter.name) and rng.chance(0.5) {
+      group.depth_goals[filter.name] = filter.depth + 1.5 * rng.float() - 1.0
+    }
+  }
+
+  group
+}
+
 // Returns up to three groups for the small survey, or none.
 pub fn draw_groups(edit rng: random.Rng) -> Groups? {
-  groups = List.filled_by(rng.below(4), at => Group {
-    name: "g{at}",
-    revisit_nights: if rng.chance(0.5) { Nights(1 + rng.below(5)) } else { none },
-  })
-
-  Groups.of(groups)
+  Groups.of(List.filled_by(rng.below(4), at => draw_group("g{at}", edit rng)))
 }
 
 // Spreads fields evenly over the whole sky, and deals them to the groups in turn.

@@ -1,8 +1,25 @@
 // A group of fields, which has terms of its own.
 import json { Json }
+import ./depth { Filter }
 import ./survey { BadInput, Name, Nights }
 
-pub data Group is Json { name: Name, revisit_nights: Nights? = none }
+pub data Group is Json {
+  name: Name,
+  filters: List<Text>? = none,  // With none, it uses them all.
+  revisit_nights: Nights? = none,
+  depth_goals: Map<Text, F64> = Map(),  // Magnitudes, by the filter's name.
+}
+
+pub fn Group.uses_filter(self, name: Str) -> Bool {
+  if @filters is some(names) { names.has(name) } else { true }
+}
+
+// `effective_seconds` are those of one field's stack in this filter.
+pub fn Group.is_at_goal(self, filter: Filter, effective_seconds: F64) -> Bool {
+  @depth_goals.get(filter.name) is some(goal)
+    and filter.stacked_depth(effective_seconds) is some(depth)
+    and depth >= goal
+}
 
 pub type Groups = List<Group> where not it.is_empty(), "must list one or more"
 
@@ -10,11 +27,35 @@ pub type Groups = List<Group> where not it.is_empty(), "must list one or more"
 pub const undivided: List<Group> = [Group { name: "all" }]
 
 // Refuses what's wrong with a survey's groups, beyond the types of their settings.
-pub fn check(groups: [Group]) {
+pub fn check(groups: [Group], filters: [Filter]) {
   var names = Set<Text>()
   for group in groups {
     if not names.add(group.name) {
       fail BadInput { message: "two groups are named {group.name}" }
     }
+
+    if group.problem_with(filters) is some(problem) {
+      fail BadInput { message: "group {group.name} {problem}" }
+    }
   }
+}
+
+fn Group.problem_with(self, filters: [Filter]) -> Text? {
+  known = filters.map(filter => filter.name)
+  if @filters is some(names) {
+    if names.is_empty() { return "has an empty list of filters" }
+    for at, name in names {
+      if not known.has(name) { return "lists the unknown filter {name}" }
+      if names[..at].has(name) { return "lists the filter {name} twice" }
+    }
+  }
+
+  for name, _ in @depth_goals {
+    if not known.has(name) { return "has a goal in the unknown filter {name}" }
+    if not @uses_filter(name) {
+      return "has a goal in the filter {name}, which it doesn't use"
+    }
+  }
+
+  none
 }

@@ -734,3 +734,99 @@ test "a group has its own revisit_nights, and its own average for evenness" with
       """)
   })
 }
+
+// Lists g before the steady survey's r.
+const with_g = (
+  `"filters": [{"name": "r"`,
+  `"filters": [{"name": "g", "exposure_seconds": 1800, "depth": 24.5, "sky_brightness": 22.2, `
+    + `"extinction": 0.2}, {"name": "r"`,
+)
+
+test "a group is taken only in its filters, and only until it reaches its goals" with scenarios {
+  groups = `{"name": "deep", "filters": ["r", "g"], "depth_goals": {"r": 24.5, "g": 25.2}}, `
+    + `{"name": "wide", "filters": ["r"]}`
+  strategies = `{"name": "first", "weights": {}}, `
+    + `{"name": "paired", "weights": {"pair": 2, "evenness": 1}}`
+  i = `0.12}, {"name": "i", "exposure_seconds": 1800, "depth": 23.5, "sky_brightness": 20.5, `
+    + `"extinction": 0.09}`
+  changes = [(`"nights": 10`, `"nights": 4`), (with_g.0, with_g.1[..]), ("0.12}", i[..])]
+  fields = "d1,95,-47,deep\nd2,95,-38,deep\nd3,118,-54,deep\nday,290,-20,deep\n"
+    + "w1,116,-32,wide\nw2,102,-55,wide"
+  with_tool(() => {
+    expect run_groups(groups, strategies, changes, fields) == printed("""
+      4 nights from 2027-01-01, with 27.2 dark hours and weather seed 1
+      6 fields, with 1 never up and left out of the percentiles
+
+                                           first      paired
+      Share of the dark time
+        exposing                           95.6%       95.6%
+        moving                              0.3%        0.3%
+        changing filters                    0.6%        0.6%
+        idle                                3.5%        3.5%
+        closed                              0.0%        0.0%
+
+      Stacked depth, in magnitudes
+        g, median field                    25.24       24.32
+        g, 10th percentile                 25.23       24.24
+        g, share of exposing               32.7%        5.8%
+        r, median field                    24.55       23.91
+        r, 10th percentile                     -       23.78
+        r, share of exposing               67.3%       94.2%
+        i, median field                        -           -
+        i, 10th percentile                     -           -
+        i, share of exposing                0.0%        0.0%
+
+      Visits
+        exposures                             52          52
+        fields never visited                   2           1
+        nights seen, median field              2           1
+        nights seen, 10th percentile           0           1
+        up to date, all fields             60.0%       85.0%
+        up to date, 10th percentile         0.0%       75.0%
+
+      Gaps between visits, in nights
+        median                                 1           1
+        90th percentile                        1           1
+        longest                                1           1
+        3 or fewer                        100.0%      100.0%
+
+      Same-night pairs
+        completed                             24          24
+        exposures in a pair                92.3%       92.3%
+        a field's nights with a pair      100.0%      100.0%
+
+      Group deep
+        hours charged                       14.2         3.1
+        share of charged time              54.1%       12.0%
+        g, median field                    25.24       24.32
+        g, 10th percentile                 25.23       24.24
+        g, at goal                        100.0%        0.0%
+        r, median field                    24.55       23.82
+        r, 10th percentile                 24.53       23.78
+        r, at goal                        100.0%        0.0%
+        up to date, all fields             83.3%       75.0%
+        up to date, 10th percentile        75.0%       75.0%
+        pairs completed                       13           3
+        last night exposed            2027-01-03  2027-01-01
+
+      Group wide
+        hours charged                       12.0        23.1
+        share of charged time              45.9%       88.0%
+        r, median field                        -       25.52
+        r, 10th percentile                     -       25.52
+        up to date, all fields             25.0%      100.0%
+        up to date, 10th percentile         0.0%      100.0%
+        pairs completed                       11          21
+        last night exposed            2027-01-04  2027-01-04
+
+      """)
+  })
+}
+
+test "a goal in a filter that the group doesn't use is refused" with scenarios {
+  groups = `{"name": "wide"}, {"name": "deep", "filters": ["r"], "depth_goals": {"g": 26}}`
+  with_tool(() => {
+    expect run_groups(groups, even, [(with_g.0, with_g.1[..])], wide_and_deep)
+      == refusal("steady: group deep has a goal in the filter g, which it doesn't use")
+  })
+}

@@ -74,7 +74,10 @@ fn column(
 fn depth_cells(survey: Survey, ranked: [Size], outcome: Outcome) -> Column {
   var cells: Column = [("", ""), ("Stacked depth, in magnitudes", "")]
   for at, filter in survey.filters {
-    stacks = ranked.map(field => outcome.coverage.fields[field].effective_seconds[at])
+    is_used = survey.played_groups().map(group => group.uses_filter(filter.name))
+    stacks = ranked
+      .filter(field => is_used[outcome.coverage.group_of[field]])
+      .map(field => outcome.coverage.fields[field].effective_seconds[at])
     cells += stack_cells(filter, stacks)
 
     exposing = outcome.coverage.filters[at].exposing_seconds
@@ -184,8 +187,13 @@ fn group_cells(
   // A field that's never up is never exposed, so it would add nothing to any row.
   members = ranked.filter(field => coverage.group_of[field] == number)
   for at, filter in survey.filters {
+    if not group.uses_filter(filter.name) { continue }
     stacks = members.map(field => coverage.fields[field].effective_seconds[at])
     cells += stack_cells(filter, stacks)
+    if group.depth_goals.has(filter.name) {
+      reached = stacks.count(seconds => group.is_at_goal(filter, seconds))
+      cells.push(("  {filter.name}, at goal", percent(reached, stacks.size)))
+    }
   }
 
   last_night = members.filter_map(field => coverage.fields[field].nights.last()).max()

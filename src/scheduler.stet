@@ -61,6 +61,7 @@ fn score(weights: Weights, merits: Merits) -> F64 {
 
 // The part of a choice that depends only on the filter and the group.
 data FilterOutlook {
+  filter: Size,
   ceiling: QualityCeiling,
   average_depth: F64,  // In effective seconds, of the group's fields that rise.
   exposure_seconds: F64,
@@ -68,7 +69,7 @@ data FilterOutlook {
   change_seconds: F64,
 }
 
-// The part that a group's fields share.
+// The part that a group's fields share. `filters` has only those that they may be taken in.
 data GroupOutlook { filters: List<FilterOutlook>, revisit_nights: F64 }
 
 // The part that depends only on the field.
@@ -82,10 +83,10 @@ data FieldOutlook {
 }
 
 // Returns merits that are cheap to work out, and no worse than a candidate's real ones.
-inline fn FieldOutlook.hoped(self, filter: Size, outlook: FilterOutlook) -> Merits {
+inline fn FieldOutlook.hoped(self, outlook: FilterOutlook) -> Merits {
   Merits {
     quality: outlook.ceiling.at(@airmass_ratio, @moon_cosine),
-    shallowness: outlook.shallowness(@depths[filter]),
+    shallowness: outlook.shallowness(@depths[outlook.filter]),
     urgency: @urgency,
     completes_pair: @is_pair_due,
     hours_behind: outlook.hours_behind,
@@ -124,16 +125,16 @@ pub fn Scheduler.choose(self, now: Situation, coverage: Coverage) -> Pick? {
     // Don't merge these loops. The compiler hoists the trigonometry of `assess` out of the second,
     // so it would then be done for every field.
     var has_hope = false
-    for filter, outlook in group.filters {
-      if score(@weights, prospect.hoped(filter, outlook)) > best_score { has_hope = true }
+    for outlook in group.filters {
+      if score(@weights, prospect.hoped(outlook)) > best_score { has_hope = true }
     }
 
     if not has_hope { continue }
-    for filter, outlook in group.filters {
-      hoped = prospect.hoped(filter, outlook)
+    for outlook in group.filters {
+      hoped = prospect.hoped(outlook)
       if score(@weights, hoped) <= best_score { continue }
 
-      (pick, real_score) = @assess(field, filter, hoped, now, record) else continue
+      (pick, real_score) = @assess(field, outlook.filter, hoped, now, coverage) else continue
       if real_score > best_score { (best, best_score) = (pick, real_score) }
     }
   }
@@ -148,8 +149,12 @@ fn Scheduler.assess(
   filter: Size,
   hoped: Merits,
   now: Situation,
-  record: FieldRecord,
+  coverage: Coverage,
 ) -> (Pick, F64)? {
+  record = coverage.fields[field]
+  group = @survey.played_groups()[coverage.group_of[field]]
+  if group.is_at_goal(@survey.filters[filter], record.effective_seconds[filter]) { return none }
+
   pick = @priced(field, filter, now)
   if not @allows(pick, now) { return none }
   start = now.sky.time + pick.move_seconds + pick.change_seconds
@@ -180,20 +185,23 @@ fn Scheduler.priced(self, field: Size, filter: Size, now: Situation) -> Pick {
 
 fn Scheduler.outlooks(self, now: Situation, coverage: Coverage) -> List<GroupOutlook> {
   ceilings = @survey.filters.map(filter => filter.quality_ceiling(now.sky, now.conditions))
-  List.filled_by(coverage.groups.size, group => {
+  List.filled_by(coverage.groups.size, number => {
+    group = @survey.played_groups()[number]
     var filters = List<FilterOutlook>()
     for at, filter in @survey.filters {
+      if not group.uses_filter(filter.name) { continue }
       filters.push(FilterOutlook {
+        filter: at,
         ceiling: ceilings[at],
-        average_depth: coverage.groups[group].effective_seconds[at]
-          / F64(max(@rising_counts[group], 1)),
+        average_depth: coverage.groups[number].effective_seconds[at]
+          / F64(max(@rising_counts[number], 1)),
         exposure_seconds: F64(filter.exposure_seconds),
         hours_behind: @hours_behind(at, coverage),
         change_seconds: F64(@survey.telescope.change_seconds(now.filter, at)),
       })
     }
 
-    GroupOutlook { filters, revisit_nights: F64(@survey.revisit_nights_of(group)) }
+    GroupOutlook { filters, revisit_nights: F64(@survey.revisit_nights_of(number)) }
   })
 }
 

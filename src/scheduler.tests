@@ -109,6 +109,27 @@ test "an exposure has to end by the deadline" {
   expect pick_for(Weights {}, Situation { ..midnight(), deadline: 10_308 }) is none
 }
 
+// Field 0 has had one exposure, which reached exactly 24.5 in g, and is due for a pair.
+fn pick_in(group: Group) -> (Size, Size)? {
+  survey = Survey { ..small_survey(), groups: [group] }
+  targets = [on_equator(40.0), on_equator(-10.0), on_equator(65.0)]
+  var coverage = untouched()
+  coverage.expose(0, 8000)
+  Scheduler { survey, weights: Weights { pair: 1e6 }, targets, rising_counts: [3] }.choose(
+    midnight(),
+    coverage,
+  ).map(pick => (pick.field, pick.filter))
+}
+
+test "no pair can buy a filter that the group doesn't use, or one that's at its goal" {
+  expect pick_in(Group { name: "a" }) == (0, 0)
+  expect pick_in(Group { name: "a", filters: ["z"] }) == (0, 1)
+
+  (goal, expected) = each((24.5001, (0, 0)), (24.5, (1, 0)), (-100.0, (1, 0)))
+  depth_goals = Map.of_pairs([(Text("g"), goal)])
+  expect pick_in(Group { name: "a", filters: ["g"], depth_goals }) == expected
+}
+
 // Scores every candidate in full, as README.md describes it.
 fn plain_choice(scheduler: Scheduler, now: Situation, coverage: Coverage) -> Pick? {
   Scheduler { survey, weights, targets, rising_counts } = scheduler
@@ -125,6 +146,10 @@ fn plain_choice(scheduler: Scheduler, now: Situation, coverage: Coverage) -> Pic
       if not survey.telescope.may_follow(target, now.sky, seconds) { continue }
 
       own = record.effective_seconds[index]
+      if group.filters is some(names) and not names.has(filter.name) { continue }
+      stacked = filter.depth + 1.25 * (own / F64(filter.exposure_seconds)).log10()
+      if group.depth_goals.get(filter.name) is some(goal) and stacked >= goal { continue }
+
       var pooled = 0.0
       for other, its in coverage.fields {
         if coverage.group_of[other] == number { pooled += its.effective_seconds[index] }

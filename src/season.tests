@@ -1,7 +1,9 @@
 // These tests audit whole seasons from their exposures, and compare them with a plain version.
 import random
 import ./coverage { Exposure }
+import ./depth { Filter }
 import ./fixtures { balanced, draw_groups, scattered_fields, small_survey }
+import ./group { Group }
 import ./numbers { Fraction }
 import ./pairs { PairWindow }
 import ./plain_season { Played }
@@ -128,6 +130,21 @@ fn expect_totals(survey: Survey, fields: [Field], season: Played) {
   }
 }
 
+// Stacks each field's exposures again, by their magnitudes.
+fn expect_within_terms(groups: [Group], filters: [Filter], fields: [Field], season: Played) {
+  var signal = Map<(Size, Size), F64>()
+  for (_, entry) in season.entries {
+    exposure = entry.exposure
+    group = groups[fields[exposure.field].group]
+    filter = filters[exposure.filter]
+    if group.filters is some(names) { expect names.has(filter.name) }
+    edit stack = signal.get_or_insert((exposure.field, exposure.filter), 0.0)
+    if group.depth_goals.get(filter.name) is some(goal) { expect 1.25 * stack.log10() < goal }
+    depth = filter.stacked_depth(exposure.effective_seconds) else panic("it gathered light")
+    stack += F64(10).pow(0.8 * depth)
+  }
+}
+
 fn expect_up_when_exposed(survey: Survey, fields: [Field], season: Played) {
   is_up = visibility.of_fields(survey.site, survey.telescope, fields, calendar(survey))
   for field, record in season.outcome.coverage.fields {
@@ -149,6 +166,7 @@ fn audit(survey: Survey, weights: Weights) -> Played {
   expect_counted_once(survey, season)
   expect_sound_pairs(survey.pair_window, season)
   expect_totals(survey, fields, season)
+  if survey.groups is some(groups) { expect_within_terms(groups, survey.filters, fields, season) }
   expect_up_when_exposed(survey, fields, season)
   expect_plain(survey, fields, weights, season)
   season

@@ -113,7 +113,7 @@ pub fn read_survey(text: Str, nights: Nights? = none, seed: Int? = none) -> Surv
     }
   }
 
-  group.check(survey.listed_groups())
+  group.check(survey.listed_groups(), survey.filters)
   survey
 }
 

@@ -131,6 +131,24 @@ test "a mistake in the groups is named" {
     == "two groups are named a"
   expect problem_with_groups(`[{"name": "Deep"}]`).contains("lower-case letters")
   expect problem_with_groups(`[{"name": "a", "hours": 1}]`).contains("isn't allowed")
+  expect problem_with_groups(`[{"name": "a", "revisit_nights": 0}]`).contains("at least 1")
+  expect problem_with_groups(`[{"name": "a", "depth_goals": {"r": 26, "r": 27}}]`).contains("twice")
+}
+
+test "a mistake in a group's filters or goals is named" {
+  (settings, problem) = each(
+    (`"filters": []`, "has an empty list of filters"),
+    (`"filters": ["r", "R"]`, "lists the unknown filter R"),
+    (`"filters": ["r", "g", "r"]`, "lists the filter r twice"),
+    (`"depth_goals": {"r": 26, "u": 26}`, "has a goal in the unknown filter u"),
+    (
+      `"filters": ["r"], "depth_goals": {"g": 26}`,
+      "has a goal in the filter g, which it doesn't use",
+    ),
+  )
+
+  expect problem_with_groups(`[{"name": "wide"}, {"name": "deep", ` + settings + "}]")
+    == "group deep {problem}"
 }
 
 fn wide_and_deep() -> List<Group> { [Group { name: "wide" }, Group { name: "deep" }] }

@@ -2,7 +2,7 @@
 import random
 import time
 import ./depth { Filter }
-import ./group { Group, Groups }
+import ./group { Group, Groups, Hours }
 import ./pairs { PairWindow }
 import ./sky { Second, Site }
 import ./survey { Field, Nights, Strategy, Survey, Weights }
@@ -71,6 +71,7 @@ pub fn small_survey() -> Survey {
 fn draw_group(name: Str, edit rng: random.Rng) -> Group {
   var group = Group { name }
   if rng.chance(0.5) { group.revisit_nights = Nights(1 + rng.below(5)) }
+  if rng.chance(0.5) { group.max_hours = Hours(rng.below(4)) }
   choices: List<List<Text>> = [["g"], ["z"], ["z", "g"]]
   if rng.chance(0.5) { group.filters = choices[rng.below(3)] }
 

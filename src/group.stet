@@ -3,11 +3,14 @@ import json { Json }
 import ./depth { Filter }
 import ./survey { BadInput, Name, Nights }
 
+pub type Hours = Int where it >= 0, "must be 0 or more"
+
 pub data Group is Json {
   name: Name,
   filters: List<Text>? = none,  // With none, it uses them all.
   revisit_nights: Nights? = none,
   depth_goals: Map<Text, F64> = Map(),  // Magnitudes, by the filter's name.
+  max_hours: Hours? = none,
 }
 
 pub fn Group.uses_filter(self, name: Str) -> Bool {
@@ -19,6 +22,12 @@ pub fn Group.is_at_goal(self, filter: Filter, effective_seconds: F64) -> Bool {
   @depth_goals.get(filter.name) is some(goal)
     and filter.stacked_depth(effective_seconds) is some(depth)
     and depth >= goal
+}
+
+// Returns whether the group may be charged this many seconds in all.
+pub fn Group.can_afford(self, seconds: Int) -> Bool {
+  // A limit in seconds might not fit in an Int.
+  if @max_hours is some(limit) { seconds.ceil_div(3600) <= limit } else { true }
 }
 
 pub type Groups = List<Group> where not it.is_empty(), "must list one or more"

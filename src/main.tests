@@ -830,3 +830,92 @@ test "a goal in a filter that the group doesn't use is refused" with scenarios {
       == refusal("steady: group deep has a goal in the filter g, which it doesn't use")
   })
 }
+
+test "a group may reach its max_hours, but not pass them" with scenarios {
+  groups = `{"name": "exact", "filters": ["g"], "max_hours": 1}, `
+    + `{"name": "short", "filters": ["r"], "max_hours": 1}, {"name": "none", "max_hours": 0}`
+  strategies = `{"name": "first", "weights": {}}, ` + even
+  changes = [
+    ("2027-01-01", "2027-01-04"),
+    (`"nights": 10`, `"nights": 2`),
+    (with_g.0, with_g.1[..]),
+    ("1800", "1794"),
+  ]
+  fields = "a,119,-42,exact\nb,96,-47,exact\nc,125,-39,short\nd,110,-43,short\ne,124,-30,none"
+  with_tool(() => {
+    expect run_groups(groups, strategies, changes, fields, "--out run") == printed("""
+      2 nights from 2027-01-04, with 13.7 dark hours and weather seed 1
+      5 fields
+
+                                           first        even
+      Share of the dark time
+        exposing                           10.9%       10.9%
+        moving                              0.0%        0.0%
+        changing filters                    0.2%        0.2%
+        idle                               88.8%       88.8%
+        closed                              0.0%        0.0%
+
+      Stacked depth, in magnitudes
+        g, median field                        -       23.93
+        g, 10th percentile                     -           -
+        g, share of exposing               66.7%       66.7%
+        r, median field                        -           -
+        r, 10th percentile                     -           -
+        r, share of exposing               33.3%       33.3%
+
+      Visits
+        exposures                              3           3
+        fields never visited                   3           2
+        nights seen, median field              0           1
+        nights seen, 10th percentile           0           0
+        up to date, all fields             40.0%       60.0%
+        up to date, 10th percentile         0.0%        0.0%
+
+      Gaps between visits, in nights
+        median                                 -           -
+        90th percentile                        -           -
+        longest                                -           -
+        3 or fewer                             -           -
+
+      Same-night pairs
+        completed                              1           0
+        exposures in a pair                66.7%        0.0%
+        a field's nights with a pair       50.0%        0.0%
+
+      Group exact
+        hours charged                        1.0         1.0
+        share of charged time              65.2%       65.2%
+        g, median field                        -       23.93
+        g, 10th percentile                     -       23.93
+        up to date, all fields             50.0%      100.0%
+        up to date, 10th percentile         0.0%      100.0%
+        pairs completed                        1           0
+        last night exposed            2027-01-04  2027-01-04
+
+      Group short
+        hours charged                        0.5         0.5
+        share of charged time              34.8%       34.8%
+        r, median field                        -           -
+        r, 10th percentile                     -           -
+        up to date, all fields             50.0%       50.0%
+        up to date, 10th percentile         0.0%        0.0%
+        pairs completed                        0           0
+        last night exposed            2027-01-04  2027-01-04
+
+      Group none
+        hours charged                        0.0         0.0
+        share of charged time               0.0%        0.0%
+        g, median field                        -           -
+        g, 10th percentile                     -           -
+        r, median field                        -           -
+        r, 10th percentile                     -           -
+        up to date, all fields              0.0%        0.0%
+        up to date, 10th percentile         0.0%        0.0%
+        pairs completed                        0           0
+        last night exposed                     -           -
+
+      """)
+
+    expect table_rows("run/time.csv")[1][7..] == ["3600", "1920", "0"]
+  })
+}

@@ -152,10 +152,12 @@ fn Scheduler.assess(
   coverage: Coverage,
 ) -> (Pick, F64)? {
   record = coverage.fields[field]
-  group = @survey.played_groups()[coverage.group_of[field]]
+  number = coverage.group_of[field]
+  group = @survey.played_groups()[number]
   if group.is_at_goal(@survey.filters[filter], record.effective_seconds[filter]) { return none }
 
   pick = @priced(field, filter, now)
+  if not group.can_afford(coverage.groups[number].charged_seconds + pick.seconds()) { return none }
   if not @allows(pick, now) { return none }
   start = now.sky.time + pick.move_seconds + pick.change_seconds
   merits = Merits {
@@ -187,14 +189,18 @@ fn Scheduler.outlooks(self, now: Situation, coverage: Coverage) -> List<GroupOut
   ceilings = @survey.filters.map(filter => filter.quality_ceiling(now.sky, now.conditions))
   List.filled_by(coverage.groups.size, number => {
     group = @survey.played_groups()[number]
+    record = coverage.groups[number]
     var filters = List<FilterOutlook>()
     for at, filter in @survey.filters {
       if not group.uses_filter(filter.name) { continue }
+
+      // This only saves time, once a group's hours have run out.
+      least_seconds = @survey.telescope.settle_seconds + filter.exposure_seconds
+      if not group.can_afford(record.charged_seconds + least_seconds) { continue }
       filters.push(FilterOutlook {
         filter: at,
         ceiling: ceilings[at],
-        average_depth: coverage.groups[number].effective_seconds[at]
-          / F64(max(@rising_counts[number], 1)),
+        average_depth: record.effective_seconds[at] / F64(max(@rising_counts[number], 1)),
         exposure_seconds: F64(filter.exposure_seconds),
         hours_behind: @hours_behind(at, coverage),
         change_seconds: F64(@survey.telescope.change_seconds(now.filter, at)),

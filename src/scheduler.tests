@@ -130,6 +130,29 @@ test "no pair can buy a filter that the group doesn't use, or one that's at its 
   expect pick_in(Group { name: "a", filters: ["g"], depth_goals }) == expected
 }
 
+test "a group takes what fits in its hours, to the second" {
+  // Field 0 is 24 seconds away and field 1 is 9. Changing filters makes z the dearer.
+  (left, field) = each((324, 0), (323, 1), (309, 1), (308, none))
+  survey = Survey { ..small_survey(), groups: [Group { name: "a", max_hours: 1 }] }
+  var coverage = untouched()
+  _ = coverage.record(Exposure {
+    field: 2,
+    filter: 0,
+    picked_at: left,
+    start: 3300,
+    end: 3600,
+    effective_seconds: 1.0,
+  })
+
+  targets = [on_equator(40.0), on_equator(-10.0), on_equator(65.0)]
+  scheduler = Scheduler { survey, weights: Weights {}, targets, rising_counts: [3] }
+  expect scheduler.choose(midnight(), coverage)?.field == field
+}
+
+test "the largest max_hours limits nothing" {
+  expect pick_in(Group { name: "a", max_hours: Int.max_value() }) == (0, 0)
+}
+
 // Scores every candidate in full, as README.md describes it.
 fn plain_choice(scheduler: Scheduler, now: Situation, coverage: Coverage) -> Pick? {
   Scheduler { survey, weights, targets, rising_counts } = scheduler
@@ -144,6 +167,8 @@ fn plain_choice(scheduler: Scheduler, now: Situation, coverage: Coverage) -> Pic
       seconds = move + change + filter.exposure_seconds
       if now.sky.time + seconds > now.deadline { continue }
       if not survey.telescope.may_follow(target, now.sky, seconds) { continue }
+      charged = coverage.groups[number].charged_seconds
+      if group.max_hours is some(hours) and charged + seconds > 3600 * hours { continue }
 
       own = record.effective_seconds[index]
       if group.filters is some(names) and not names.has(filter.name) { continue }

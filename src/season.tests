@@ -143,6 +143,11 @@ fn expect_within_terms(groups: [Group], filters: [Filter], fields: [Field], seas
     depth = filter.stacked_depth(exposure.effective_seconds) else panic("it gathered light")
     stack += F64(10).pow(0.8 * depth)
   }
+
+  for at, group in groups {
+    hours = group.max_hours else continue
+    expect season.outcome.coverage.groups[at].charged_seconds <= 3600 * hours
+  }
 }
 
 fn expect_up_when_exposed(survey: Survey, fields: [Field], season: Played) {

@@ -132,6 +132,9 @@ test "a mistake in the groups is named" {
   expect problem_with_groups(`[{"name": "Deep"}]`).contains("lower-case letters")
   expect problem_with_groups(`[{"name": "a", "hours": 1}]`).contains("isn't allowed")
   expect problem_with_groups(`[{"name": "a", "revisit_nights": 0}]`).contains("at least 1")
+  expect problem_with_groups(`[{"name": "a", "max_hours": -1}]`)
+    == `"groups[0].max_hours": must be 0 or more`
+  expect problem_with_groups(`[{"name": "a", "max_hours": 1.5}]`).contains("whole number")
   expect problem_with_groups(`[{"name": "a", "depth_goals": {"r": 26, "r": 27}}]`).contains("twice")
 }
 

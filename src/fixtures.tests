@@ -72,6 +72,7 @@ fn draw_group(name: Str, edit rng: random.Rng) -> Group {
   var group = Group { name }
   if rng.chance(0.5) { group.revisit_nights = Nights(1 + rng.below(5)) }
   if rng.chance(0.5) { group.max_hours = Hours(rng.below(4)) }
+  if rng.chance(0.5) { group.share = 0.1 + 3.0 * rng.float() }
   choices: List<List<Text>> = [["g"], ["z"], ["z", "g"]]
   if rng.chance(0.5) { group.filters = choices[rng.below(3)] }
 

@@ -4,6 +4,7 @@ import ./depth { Filter }
 import ./survey { BadInput, Name, Nights }
 
 pub type Hours = Int where it >= 0, "must be 0 or more"
+pub type Share = F64 where it > 0.0, "must be above 0"
 
 pub data Group is Json {
   name: Name,
@@ -11,6 +12,7 @@ pub data Group is Json {
   revisit_nights: Nights? = none,
   depth_goals: Map<Text, F64> = Map(),  // Magnitudes, by the filter's name.
   max_hours: Hours? = none,
+  share: Share = 1.0,  // Of the charged time, relative to the other groups' shares.
 }
 
 pub fn Group.uses_filter(self, name: Str) -> Bool {
@@ -34,6 +36,20 @@ pub type Groups = List<Group> where not it.is_empty(), "must list one or more"
 
 // A survey that lists no groups is played as if all its fields were in one, with no terms.
 pub const undivided: List<Group> = [Group { name: "all" }]
+
+// Returns the hours that each group is due, less those that it's been charged.
+pub fn hours_behind_shares(groups: [Group], charged_seconds: [Int]) -> List<F64> {
+  // Huge shares would overflow, and a power of two scales them without rounding.
+  scale = if groups.any(group => group.share > 1e150) { F64(2).powi(-512) } else { 1.0 }
+  all_shares = groups.sum(group => group.share * scale)
+  all_seconds = F64(charged_seconds.sum())
+
+  // With whole shares, only the division rounds, so groups that are equally behind are tied.
+  List.filled_by(groups.size, at => {
+    behind = groups[at].share * scale * all_seconds - all_shares * F64(charged_seconds[at])
+    behind / (all_shares * 3600.0)
+  })
+}
 
 // Refuses what's wrong with a survey's groups, beyond the types of their settings.
 pub fn check(groups: [Group], filters: [Filter]) {

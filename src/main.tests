@@ -919,3 +919,116 @@ test "a group may reach its max_hours, but not pass them" with scenarios {
     expect table_rows("run/time.csv")[1][7..] == ["3600", "1920", "0"]
   })
 }
+
+test "group_share gives each group its share, where evenness alone doesn't" with scenarios {
+  groups = `{"name": "wide"}, {"name": "deep", "share": 3}`
+  strategies = even + `, {"name": "shared", "weights": {"evenness": 1, "group_share": 1}}`
+  with_tool(() => {
+    expect run_groups(groups, strategies, six_nights, wide_and_deep) == printed("""
+      6 nights from 2027-01-04, with 41.2 dark hours and weather seed 1
+      5 fields
+
+                                            even      shared
+      Share of the dark time
+        exposing                           94.7%       94.7%
+        moving                              0.3%        0.3%
+        changing filters                    0.0%        0.0%
+        idle                                5.0%        5.0%
+        closed                              0.0%        0.0%
+
+      Stacked depth, in magnitudes
+        r, median field                    25.62       24.90
+        r, 10th percentile                     -       24.88
+        r, share of exposing              100.0%      100.0%
+
+      Visits
+        exposures                             78          78
+        fields never visited                   2           0
+        nights seen, median field              6           6
+        nights seen, 10th percentile           0           6
+        up to date, all fields             60.0%      100.0%
+        up to date, 10th percentile         0.0%      100.0%
+
+      Gaps between visits, in nights
+        median                                 1           1
+        90th percentile                        1           1
+        longest                                1           1
+        3 or fewer                        100.0%      100.0%
+
+      Same-night pairs
+        completed                              0           3
+        exposures in a pair                 0.0%        7.7%
+        a field's nights with a pair        0.0%       10.0%
+
+      Group wide
+        hours charged                       39.1        10.0
+        share of charged time             100.0%       25.6%
+        r, median field                    25.63       24.90
+        r, 10th percentile                 25.62       24.88
+        up to date, all fields            100.0%      100.0%
+        up to date, 10th percentile       100.0%      100.0%
+        pairs completed                        0           0
+        last night exposed            2027-01-09  2027-01-09
+
+      Group deep
+        hours charged                        0.0        29.1
+        share of charged time               0.0%       74.4%
+        r, median field                        -       25.68
+        r, 10th percentile                     -       25.68
+        up to date, all fields              0.0%      100.0%
+        up to date, 10th percentile         0.0%      100.0%
+        pairs completed                        0           3
+        last night exposed                     -  2027-01-09
+
+      """)
+  })
+}
+
+test "without groups, a group column is ignored and group_share does nothing" with scenarios {
+  strategies = even + `, {"name": "shared", "weights": {"evenness": 1, "group_share": 5}}`
+  changes = [("2027-01-01", "2027-01-02"), (`"nights": 10`, `"nights": 3`)]
+  fields = "a,113,-30,wide\nb,119,-53,Deep Field\nc,103,-52,"
+  with_tool(() => {
+    expect run_groups("", strategies, changes, fields, "--out run") == printed("""
+      3 nights from 2027-01-02, with 20.4 dark hours and weather seed 1
+      3 fields
+
+                                        even  shared
+      Share of the dark time
+        exposing                       95.5%   95.5%
+        moving                          0.3%    0.3%
+        changing filters                0.0%    0.0%
+        idle                            4.2%    4.2%
+        closed                          0.0%    0.0%
+
+      Stacked depth, in magnitudes
+        r, median field                25.22   25.22
+        r, 10th percentile             25.21   25.21
+        r, share of exposing          100.0%  100.0%
+
+      Visits
+        exposures                         39      39
+        fields never visited               0       0
+        nights seen, median field          3       3
+        nights seen, 10th percentile       3       3
+        up to date, all fields        100.0%  100.0%
+        up to date, 10th percentile   100.0%  100.0%
+
+      Gaps between visits, in nights
+        median                             1       1
+        90th percentile                    1       1
+        longest                            1       1
+        3 or fewer                    100.0%  100.0%
+
+      Same-night pairs
+        completed                          0       0
+        exposures in a pair             0.0%    0.0%
+        a field's nights with a pair    0.0%    0.0%
+
+      """)
+
+    expect read_file("run/shared-exposures.csv") == read_file("run/even-exposures.csv")
+    expect read_file("run/even-fields.csv") is some(text) and text.starts_with("field,ra,dec,")
+    expect read_file("run/time.csv") is some(times) and times.lines()[0].ends_with(",closed")
+  })
+}

@@ -3,6 +3,7 @@
 import ./coverage { Coverage, FieldRecord }
 import ./depth { ExposureSeconds, QualityCeiling }
 import ./direction { Direction }
+import ./group { hours_behind_shares }
 import ./sky { Second, Sky }
 import ./survey { Survey, Weights }
 import ./weather { Conditions }
@@ -45,6 +46,7 @@ data Merits {
   urgency: F64,
   completes_pair: Bool,
   hours_behind: F64,
+  group_hours_behind: F64,
   move_seconds: F64,
   change_seconds: F64,
 }
@@ -55,6 +57,7 @@ fn score(weights: Weights, merits: Merits) -> F64 {
     + weights.revisit * merits.urgency
     + weights.pair * F64(Int(merits.completes_pair))
     + weights.filter_share * merits.hours_behind
+    + weights.group_share * merits.group_hours_behind
     - weights.move / 60.0 * merits.move_seconds
     - weights.filter_change / 60.0 * merits.change_seconds
 }
@@ -66,6 +69,7 @@ data FilterOutlook {
   average_depth: F64,  // In effective seconds, of the group's fields that rise.
   exposure_seconds: F64,
   hours_behind: F64,
+  group_hours_behind: F64,
   change_seconds: F64,
 }
 
@@ -90,6 +94,7 @@ inline fn FieldOutlook.hoped(self, outlook: FilterOutlook) -> Merits {
     urgency: @urgency,
     completes_pair: @is_pair_due,
     hours_behind: outlook.hours_behind,
+    group_hours_behind: outlook.group_hours_behind,
     move_seconds: @least_move_seconds,
     change_seconds: outlook.change_seconds,
   }
@@ -187,6 +192,8 @@ fn Scheduler.priced(self, field: Size, filter: Size, now: Situation) -> Pick {
 
 fn Scheduler.outlooks(self, now: Situation, coverage: Coverage) -> List<GroupOutlook> {
   ceilings = @survey.filters.map(filter => filter.quality_ceiling(now.sky, now.conditions))
+  charges = coverage.groups.map(record => record.charged_seconds)
+  behind = hours_behind_shares(@survey.played_groups(), charges)
   List.filled_by(coverage.groups.size, number => {
     group = @survey.played_groups()[number]
     record = coverage.groups[number]
@@ -203,6 +210,7 @@ fn Scheduler.outlooks(self, now: Situation, coverage: Coverage) -> List<GroupOut
         average_depth: record.effective_seconds[at] / F64(max(@rising_counts[number], 1)),
         exposure_seconds: F64(filter.exposure_seconds),
         hours_behind: @hours_behind(at, coverage),
+        group_hours_behind: behind[number],
         change_seconds: F64(@survey.telescope.change_seconds(now.filter, at)),
       })
     }

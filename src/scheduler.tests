@@ -186,6 +186,9 @@ fn plain_choice(scheduler: Scheduler, now: Situation, coverage: Coverage) -> Pic
         record.tonight.is_due(now.sky.time) and record.tonight.is_due(now.sky.time + move + change)
       fair_share = F64(coverage.filters.sum(used => used.exposing_seconds)) * filter.share
         / survey.filters.sum(other => F64(other.share))
+      all_shares = survey.groups.map(groups => groups.sum(other => F64(other.share))) else 1.0
+      group_due =
+        group.share / all_shares * F64(coverage.groups.sum(other => other.charged_seconds))
       total = weights.depth * filter.quality(target, now.sky, now.conditions)
         + weights.evenness * (average - own) / (average + own + F64(filter.exposure_seconds))
         + weights.revisit * min(
@@ -195,6 +198,7 @@ fn plain_choice(scheduler: Scheduler, now: Situation, coverage: Coverage) -> Pic
         + (if is_due { F64(weights.pair) } else { 0.0 })
         + weights.filter_share * (fair_share - F64(coverage.filters[index].exposing_seconds))
           / 3600.0
+        + weights.group_share * (group_due - F64(charged)) / 3600.0
         - weights.move * F64(move) / 60.0
         - weights.filter_change * F64(change) / 60.0
 
@@ -234,6 +238,7 @@ test "skipping hopeless candidates never changes the choice" (seed: Int) {
     revisit: draw_weight(edit rng),
     pair: draw_weight(edit rng),
     filter_share: draw_weight(edit rng),
+    group_share: draw_weight(edit rng),
     move: draw_weight(edit rng),
     filter_change: draw_weight(edit rng),
   }

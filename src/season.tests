@@ -247,6 +247,7 @@ test "any groups keep the rules" (seed: Int, levels: [Level; 7]) {
       pair: 100.0 * F64(levels[3]),
       filter_share: F64(levels[4]),
       move: F64(levels[5]),
+      group_share: F64(levels[6]),
     },
   )
 }
@@ -318,7 +319,7 @@ test "a field that's exactly at the limit is up, since rounding may let it be ex
 test "fields that are always too low change nothing about the others" (
   seed: Int,
   positions: [u8; 3],
-  levels: [Level; 7],
+  levels: [Level; 8],
 ) {
   var rng = random.new(seed)
   survey = Survey { ..small_survey(), nights: 2, seed, groups: draw_groups(edit rng) }
@@ -331,6 +332,7 @@ test "fields that are always too low change nothing about the others" (
     filter_share: F64(levels[4]),
     move: F64(levels[5]),
     filter_change: F64(levels[6]),
+    group_share: F64(levels[7]),
   }
 
   // From this site, a field is high enough up to a declination of 29.76.

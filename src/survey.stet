@@ -17,6 +17,7 @@ pub data Weights is Json {
   revisit: Amount = 0.0,
   pair: Amount = 0.0,
   filter_share: Amount = 0.0,
+  group_share: Amount = 0.0,
   move: Amount = 0.0,
   filter_change: Amount = 0.0,
 }

@@ -135,6 +135,7 @@ test "a mistake in the groups is named" {
   expect problem_with_groups(`[{"name": "a", "max_hours": -1}]`)
     == `"groups[0].max_hours": must be 0 or more`
   expect problem_with_groups(`[{"name": "a", "max_hours": 1.5}]`).contains("whole number")
+  expect problem_with_groups(`[{"name": "a", "share": 0}]`) == `"groups[0].share": must be above 0`
   expect problem_with_groups(`[{"name": "a", "depth_goals": {"r": 26, "r": 27}}]`).contains("twice")
 }
 

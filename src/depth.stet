@@ -25,6 +25,11 @@ pub fn Filter.stacked_depth(self, effective_seconds: F64) -> F64? {
   @depth + 1.25 * (effective_seconds / F64(@exposure_seconds)).log10()
 }
 
+// Returns effective seconds that are a little more than a stack needs to reach this magnitude.
+pub fn Filter.ample_seconds(self, magnitude: F64) -> F64 {
+  F64(@exposure_seconds) * F64(10).pow((magnitude - @depth) / 1.25) * (1.0 + 1e-9)
+}
+
 // Treats the air as a shell around the earth, so the result is finite at the horizon.
 pub fn airmass(sine_of_altitude: F64) -> F64 {
   radius = 707.0  // The earth's, in heights of the shell.

@@ -87,3 +87,10 @@ test "quality never passes its ceiling" (
   expect filter.quality(target, now, hazy)
     <= filter.quality_ceiling(now, hazy).at(ratio, target.dot(now.moon))
 }
+
+test "ample seconds reach a magnitude, and only just" (millimagnitudes: u16) {
+  magnitude = F64(millimagnitudes) / 1000.0
+  filter = each(fixtures.blue(), fixtures.red())
+  expect filter.stacked_depth(filter.ample_seconds(magnitude)) is some(reached)
+    and magnitude < reached < magnitude + 1e-8
+}

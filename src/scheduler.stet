@@ -1,5 +1,6 @@
 // Chooses each exposure: of all the fields and filters that the telescope may take, the one that a
 // strategy's weights score highest.
+import hint
 import ./coverage { Coverage, FieldRecord }
 import ./depth { ExposureSeconds, QualityCeiling }
 import ./direction { Direction }
@@ -45,8 +46,7 @@ data Merits {
   shallowness: F64,
   urgency: F64,
   completes_pair: Bool,
-  hours_behind: F64,
-  group_hours_behind: F64,
+  share_score: F64,
   move_seconds: F64,
   change_seconds: F64,
 }
@@ -56,8 +56,7 @@ fn score(weights: Weights, merits: Merits) -> F64 {
     + weights.evenness * merits.shallowness
     + weights.revisit * merits.urgency
     + weights.pair * F64(Int(merits.completes_pair))
-    + weights.filter_share * merits.hours_behind
-    + weights.group_share * merits.group_hours_behind
+    + merits.share_score
     - weights.move / 60.0 * merits.move_seconds
     - weights.filter_change / 60.0 * merits.change_seconds
 }
@@ -66,14 +65,15 @@ fn score(weights: Weights, merits: Merits) -> F64 {
 data FilterOutlook {
   filter: Size,
   ceiling: QualityCeiling,
-  average_depth: F64,  // In effective seconds, of the group's fields that rise.
+  ample_depth: F64,    // In effective seconds. A field with more is surely at its goal.
+  average_depth: F64,  // In the same unit, of the group's fields that rise.
   exposure_seconds: F64,
-  hours_behind: F64,
-  group_hours_behind: F64,
+  share_score: F64,  // The terms of `filter_share` and `group_share`, already weighted.
   change_seconds: F64,
 }
 
-// The part that a group's fields share. `filters` has only those that they may be taken in.
+// The part that a group's fields share. `filters` leaves out those that it doesn't use or surely
+// can't afford.
 data GroupOutlook { filters: List<FilterOutlook>, revisit_nights: F64 }
 
 // The part that depends only on the field.
@@ -93,8 +93,7 @@ inline fn FieldOutlook.hoped(self, outlook: FilterOutlook) -> Merits {
     shallowness: outlook.shallowness(@depths[outlook.filter]),
     urgency: @urgency,
     completes_pair: @is_pair_due,
-    hours_behind: outlook.hours_behind,
-    group_hours_behind: outlook.group_hours_behind,
+    share_score: outlook.share_score,
     move_seconds: @least_move_seconds,
     change_seconds: outlook.change_seconds,
   }
@@ -117,6 +116,8 @@ pub fn Scheduler.choose(self, now: Situation, coverage: Coverage) -> Pick? {
 
     record = coverage.fields[field]
     group = groups[coverage.group_of[field]]
+    if group.filters.is_empty() { continue }
+
     prospect = FieldOutlook {
       airmass_ratio: depth.least_airmass(target, now.sky.zenith) / depth.airmass(height),
       moon_cosine: target.dot(now.sky.moon),
@@ -138,9 +139,12 @@ pub fn Scheduler.choose(self, now: Situation, coverage: Coverage) -> Pick? {
     for outlook in group.filters {
       hoped = prospect.hoped(outlook)
       if score(@weights, hoped) <= best_score { continue }
+      if prospect.depths[outlook.filter] > outlook.ample_depth { continue }
 
-      (pick, real_score) = @assess(field, outlook.filter, hoped, now, coverage) else continue
-      if real_score > best_score { (best, best_score) = (pick, real_score) }
+      (pick, real_score) = @assess(field, outlook.filter, hoped, now, record) else continue
+      if real_score > best_score and @is_within_terms(pick, coverage) {
+        (best, best_score) = (pick, real_score)
+      }
     }
   }
 
@@ -154,15 +158,9 @@ fn Scheduler.assess(
   filter: Size,
   hoped: Merits,
   now: Situation,
-  coverage: Coverage,
+  record: FieldRecord,
 ) -> (Pick, F64)? {
-  record = coverage.fields[field]
-  number = coverage.group_of[field]
-  group = @survey.played_groups()[number]
-  if group.is_at_goal(@survey.filters[filter], record.effective_seconds[filter]) { return none }
-
   pick = @priced(field, filter, now)
-  if not group.can_afford(coverage.groups[number].charged_seconds + pick.seconds()) { return none }
   if not @allows(pick, now) { return none }
   start = now.sky.time + pick.move_seconds + pick.change_seconds
   merits = Merits {
@@ -180,6 +178,19 @@ pub fn Scheduler.allows(self, pick: Pick, now: Situation) -> Bool {
     and @survey.telescope.may_follow(@targets[pick.field], now.sky, pick.seconds())
 }
 
+// Returns whether the field's group may have this exposure. The outlooks only save time, by ruling
+// out most of what this would refuse.
+fn Scheduler.is_within_terms(self, pick: Pick, coverage: Coverage) -> Bool {
+  hint.no_inline()  // Inlined, it slows the loop over fields.
+
+  number = coverage.group_of[pick.field]
+  group = @survey.played_groups()[number]
+  filter = @survey.filters[pick.filter]
+  group.uses_filter(filter.name)
+    and group.can_afford(coverage.groups[number].charged_seconds + pick.seconds())
+    and not group.is_at_goal(filter, coverage.fields[pick.field].effective_seconds[pick.filter])
+}
+
 fn Scheduler.priced(self, field: Size, filter: Size, now: Situation) -> Pick {
   Pick {
     field,
@@ -191,6 +202,8 @@ fn Scheduler.priced(self, field: Size, filter: Size, now: Situation) -> Pick {
 }
 
 fn Scheduler.outlooks(self, now: Situation, coverage: Coverage) -> List<GroupOutlook> {
+  hint.no_inline()  // Inlined, it slows the loop over fields.
+
   ceilings = @survey.filters.map(filter => filter.quality_ceiling(now.sky, now.conditions))
   charges = coverage.groups.map(record => record.charged_seconds)
   behind = hours_behind_shares(@survey.played_groups(), charges)
@@ -201,17 +214,19 @@ fn Scheduler.outlooks(self, now: Situation, coverage: Coverage) -> List<GroupOut
     for at, filter in @survey.filters {
       if not group.uses_filter(filter.name) { continue }
 
-      // This only saves time, once a group's hours have run out.
-      least_seconds = @survey.telescope.settle_seconds + filter.exposure_seconds
+      change_seconds = @survey.telescope.change_seconds(now.filter, at)
+      least_seconds = @survey.telescope.settle_seconds + change_seconds + filter.exposure_seconds
       if not group.can_afford(record.charged_seconds + least_seconds) { continue }
       filters.push(FilterOutlook {
         filter: at,
         ceiling: ceilings[at],
+        ample_depth: group.depth_goals.get(filter.name).map(goal => filter.ample_seconds(goal))
+          else F64.infinity(),
         average_depth: record.effective_seconds[at] / F64(max(@rising_counts[number], 1)),
         exposure_seconds: F64(filter.exposure_seconds),
-        hours_behind: @hours_behind(at, coverage),
-        group_hours_behind: behind[number],
-        change_seconds: F64(@survey.telescope.change_seconds(now.filter, at)),
+        share_score: @weights.filter_share * @hours_behind(at, coverage)
+          + @weights.group_share * behind[number],
+        change_seconds: F64(change_seconds),
       })
     }
 

@@ -55,6 +55,7 @@ numbers.
 | `weather` | The dome is shut for `closed_fraction` of the time, which is a list of one number, or twelve for the months. Of the rest, `thin_cloud_fraction` loses up to `thin_cloud_max_loss` magnitudes. `median_seeing` is in arcseconds, and `seeing_scatter` is the standard deviation of its natural logarithm. `cloud_hours` and `seeing_hours` are correlation times. |
 | `pair_window` | `min_gap_seconds` and `max_gap_seconds` between the starts of a pair's exposures. |
 | `revisit_nights` | How often each field should be seen. |
+| `groups` | Optional. See [Groups](#groups). |
 | `strategies` | Each has a `name` and `weights`. |
 
 Of all the fields and filters that it may take, the scheduler picks the one with the highest weighted
@@ -63,14 +64,52 @@ sum. A weight that's left out is 0.
 | Weight | What it multiplies |
 |-|-|
 | `depth` | What an exposure would add to the stack now, as a multiple of what it would add with the field at its highest, in a clear, dark sky with median seeing. |
-| `evenness` | How shallow the field is in this filter, beside the average field, from -1 to 1. The average leaves out fields that are always too low. |
+| `evenness` | How shallow the field is in this filter, beside its group's average field, from -1 to 1. The average leaves out fields that are always too low. |
 | `revisit` | The nights since the field was seen, divided by `revisit_nights`, up to 2. A field that's never been seen has 2. |
 | `pair` | 1 if the field is due for a pair's second exposure, both now and when that would start. |
 | `filter_share` | The hours by which the filter is behind its share. |
+| `group_share` | The hours that the field's group is due, less those it's been charged. That can be negative. |
 | `move` | The minutes of moving, which count against it. |
 | `filter_change` | The minutes of changing filters, which count against it. |
 
 [NOTES.md](NOTES.md) has the model's other rules.
+
+## Groups
+
+A survey may list `groups`, so that each team's fields have their own filters, goals and hours. The
+fields then need one `group` column, which names each field's group, and every group needs a field.
+Without `groups`, that column is ignored and `group_share` does nothing.
+
+| Setting | Meaning |
+|-|-|
+| `name` | Lower-case letters, digits, `-` and `_`. The other settings may be left out. |
+| `filters` | The names of those that its fields may be taken in. The default is all. |
+| `revisit_nights` | Replaces the survey's in the `revisit` weight and the counts of being up to date. The rows of gaps keep the survey's. |
+| `depth_goals` | Magnitudes by filter, such as `{"r": 26.5}`. Once a field's unrounded stacked depth reaches the goal, it's not taken in that filter again, even for a pair. |
+| `max_hours` | A whole number, for the season. A group is *charged* the moving, filter-changing and exposing seconds of its exposures, and one that would take it past this is never picked. |
+| `share` | Above 0, and 1 by default. A group is *due* its share, as a fraction of all the groups' shares, of all the time charged so far. |
+
+A share counts only in a strategy that weights `group_share`, since `evenness` compares a field with
+its own group. `filter_share` is survey-wide. [The second example](example/groups/survey.json) puts
+four deep fields beside the wide area, and its two strategies differ only in `group_share`:
+
+    out/skysim example/groups/survey.json example/groups/fields.csv
+
+                                      unshared      shared
+    Group wide
+      share of charged time              99.2%       83.9%
+      r, median field                    25.56       25.43
+      up to date, all fields             66.7%       61.0%
+    Group deep
+      hours charged                       61.7      1200.0
+      r, median field                    25.70       27.08
+      r, at goal                          0.0%       25.0%
+      last night exposed            2029-12-31  2029-05-28
+
+The report ends with such a section for each group. `at goal` is a percentage of the group's fields
+that are ever up. A field that may no longer be taken is still up, so a group that has finished falls
+out of date. The survey-wide percentiles of depth leave out fields whose group doesn't use the filter.
+`STRATEGY-fields.csv` gains a `group` column, and `time.csv` each group's seconds as `charged_NAME`.
 
 ## What's proved, and what's tested
 
@@ -122,4 +161,4 @@ about pairs relies on that, and the program would stop if it were false.
 
 test/audit.py works out a real run's altitudes, moon distances, depths, gaps, pairs, nights up and
 report again, with formulas of its own. test/other_site.py does that for a survey with different
-settings, and slow/decade.py for ten years.
+settings, test/groups.py for one with groups, and slow/decade.py for ten years.

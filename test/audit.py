@@ -7,8 +7,8 @@ It plays the example's first 240 nights, unless it's given a survey, its fields 
 """
 import csv, json, os, re, subprocess, sys
 from collections import Counter, defaultdict
-from datetime import datetime
-from math import acos, asin, atan2, cos, degrees, exp, log10, radians, sin, sqrt
+from datetime import date, datetime, timedelta
+from math import acos, asin, atan2, cos, degrees, exp, inf, log10, radians, sin, sqrt
 
 example = os.path.join(os.path.dirname(os.path.abspath(__file__)), "..", "example")
 survey_path, fields_path, nights = sys.argv[1:] or [f"{example}/survey.json", f"{example}/fields.csv", "240"]
@@ -20,6 +20,7 @@ survey = json.load(open(survey_path))
 scope, window = survey["telescope"], survey["pair_window"]
 latitude, longitude = survey["site"]["latitude"], survey["site"]["longitude"]
 filters = {each["name"]: each for each in survey["filters"]}
+groups = {each["name"]: each for each in survey.get("groups", [])}
 
 # In degrees. The Almanac's moon is good to 0.3 in longitude and 0.2 in latitude.
 STAR_ERROR, SUN_ERROR, MOON_ERROR = 0.02, 0.02, 0.4
@@ -27,15 +28,20 @@ STAR_ERROR, SUN_ERROR, MOON_ERROR = 0.02, 0.02, 0.4
 # The table gives cloud and seeing to two places. Depths may be off by this many magnitudes besides.
 WEATHER_ERROR, DEPTH_ERROR = 0.005, 0.01
 
+# A stack is worked out from depths that have three places.
+STACK_ERROR = 0.0011
+
 
 def rows(path): return csv.DictReader(open(path))
 def sind(x): return sin(radians(x))
 def cosd(x): return cos(radians(x))
 def days(second): return (second - 946728000) / 86400
 def second_of(stamp): return round(datetime.fromisoformat(stamp.replace("Z", "+00:00")).timestamp())
-def noon_of(date): return second_of(date + "T12:00:00Z") - round(longitude * 240)
+def noon_of(day): return second_of(day + "T12:00:00Z") - round(longitude * 240)
 def zenith(t): return (15 * (18.697374558 + 24.06570982441908 * days(t)) + longitude, latitude)
 def altitude(place, t): return 90 - apart(place, zenith(t))
+def terms(field): return groups[group_of[field]] if groups else {}
+def uses(group, band): return band in group.get("filters", filters)
 
 
 def apart(a, b):
@@ -114,11 +120,13 @@ class Visits:
 
     def __init__(self):
         self.exposures, self.pairs, self.nights, self.paired_nights = 0, 0, set(), set()
+        self.charged = 0
         self.up, self.up_to_date = None, None  # From the table of fields, once that's been checked.
         self.stacks = Counter()  # For each filter, the sum of the squared signal to noise.
 
     def add(self, row, night):
         self.exposures += 1
+        self.charged += int(row["overhead_seconds"]) + int(row["exposure_seconds"])
         self.nights.add(night)
         self.stacks[row["filter"]] += 10 ** (0.8 * float(row["depth"]))
         if row["pairs_with"]:
@@ -172,9 +180,12 @@ def audit_fields(strategy, fields):
         expected = own.exposures, len(own.nights), percentile(gaps, 50), gaps[-1], own.pairs
         columns = "exposures", "nights", "median_gap", "longest_gap", "pairs"
         assert [row[name] for name in columns] == [str(each) for each in expected], row
-        assert all(is_stack(row[f"depth_{name}"], own.stacks[name], 0.0011) for name in filters), row
+        assert all(is_stack(row[f"depth_{name}"], own.stacks[name], STACK_ERROR) for name in filters), row
 
-        covered = {night + later for night in own.nights for later in range(survey["revisit_nights"])}
+        assert row.get("group") == group_of.get(row["field"]), row
+
+        revisit = terms(row["field"]).get("revisit_nights", survey["revisit_nights"])
+        covered = {night + later for night in own.nights for later in range(revisit)}
         sure, possible = surely_up[row["field"]], possibly_up[row["field"]]
         own.up, own.up_to_date = int(row["nights_up"]), int(row["nights_up_to_date"])
         assert own.nights <= set(possible) and len(sure) <= own.up <= len(possible), row
@@ -182,22 +193,69 @@ def audit_fields(strategy, fields):
         assert len(own.nights) <= own.up_to_date <= own.up == up_seen.setdefault(row["field"], own.up), row
 
 
-def audit_report(strategy, seconds, fields):
+def cells_of(strategy, section):
+    """Returns a strategy's cells by their labels, from one group's section or from before them all."""
+    column = report.splitlines()[3].split().index(strategy)
+    lines = [re.split(r"\s{2,}", line.strip()) for line in section.splitlines()]
+    return {line[0]: line[1 + column].replace(",", "") for line in lines if line[0] != "" and len(line) > 1}
+
+
+def audit_depths(cells, name, stacks):
+    for label, rank in ("median field", 50), ("10th percentile", 10):
+        stack = percentile(sorted(stacks), rank) if stacks else 0
+        assert is_stack(cells.pop(f"{name}, {label}"), stack, 0.0056), (name, label)
+
+
+def upkeep_rows(ranked):
+    tenth = percentile(sorted(ranked, key=lambda own: own.up_to_date / own.up), 10)
+    return {
+        "up to date, all fields": percent(sum(own.up_to_date for own in ranked), sum(own.up for own in ranked)),
+        "up to date, 10th percentile": percent(tenth.up_to_date, tenth.up),
+    }
+
+
+def audit_group(cells, group, seconds, members):
+    ranked, charged = [own for own in members if own.up], sum(own.charged for own in members)
+    assert seconds[f"charged_{group['name']}"] == charged <= 3600 * group.get("max_hours", inf)
+    for name in filters:
+        if uses(group, name):
+            audit_depths(cells, name, [own.stacks[name] for own in ranked])
+    for name, goal in group.get("depth_goals", {}).items():
+        least, most = (sum(own.stacks[name] >= 10 ** (0.8 * (goal + error)) for own in ranked)
+                       for error in (STACK_ERROR, -STACK_ERROR))
+        assert cells.pop(f"{name}, at goal") in [percent(count, len(ranked)) for count in range(least, most + 1)]
+
+    last = max(night for own in members for night in own.nights) - noon // 86400
+    expected = {
+        "hours charged": f"{charged / 3600:.1f}",
+        "share of charged time": percent(charged, seconds["exposing"] + seconds["moving"] + seconds["changing_filters"]),
+        **upkeep_rows(ranked),
+        "pairs completed": str(sum(own.pairs for own in members)),
+        "last night exposed": str(date.fromisoformat(survey["first_night"]) + timedelta(last)),
+    }
+    assert cells == expected, (cells, expected)
+
+
+def audit_report(strategy, seconds, by_name):
     """Works out each of a strategy's cells again."""
+    overall, *sections = report.split("\n", 4)[4].split("\nGroup ")
+    assert [section.split()[0] for section in sections] == list(groups)
+    for section, group in zip(sections, groups.values()):
+        members = [by_name[field] for field in catalog if group_of[field] == group["name"]]
+        audit_group(cells_of(strategy, section), group, seconds, members)
+
+    fields = [by_name[field] for field in catalog]
     ranked = [own for own in fields if own.up]
     left_out = f", with {len(fields) - len(ranked)} never up and left out of the percentiles"
     assert report.splitlines()[1] == f"{len(fields):,} fields" + (left_out if ranked != fields else "")
-    lines = [re.split(r"\s{2,}", line.strip()) for line in report.splitlines()[3:]]
-    cells = {line[0]: line[1 + lines[0].index(strategy)] for line in lines[1:] if len(line) > 1}
+    cells = cells_of(strategy, overall)
     for name in filters:
-        stacks = sorted(own.stacks[name] for own in ranked)
-        for label, rank in ("median field", 50), ("10th percentile", 10):
-            assert is_stack(cells.pop(f"{name}, {label}"), percentile(stacks, rank), 0.0056), (name, label)
+        stacks = [own.stacks[name] for field, own in by_name.items() if own.up and uses(terms(field), name)]
+        audit_depths(cells, name, stacks)
 
     exposures, pairs = sum(own.exposures for own in fields), sum(own.pairs for own in fields)
     seen, gaps = sorted(len(own.nights) for own in ranked), sorted(gap for own in fields for gap in own.gaps())
     activities, wanted = ("exposing", "moving", "changing_filters", "idle", "closed"), survey["revisit_nights"]
-    tenth = percentile(sorted(ranked, key=lambda own: own.up_to_date / own.up), 10)
     expected = {
         **{name.replace("_", " "): percent(seconds[name], seconds["dark"]) for name in activities},
         **{f"{name}, share of exposing": percent(seconds["filters"][name], seconds["exposing"]) for name in filters},
@@ -205,8 +263,7 @@ def audit_report(strategy, seconds, fields):
         "fields never visited": sum(not own.nights for own in fields),
         "nights seen, median field": percentile(seen, 50),
         "nights seen, 10th percentile": percentile(seen, 10),
-        "up to date, all fields": percent(sum(own.up_to_date for own in fields), sum(own.up for own in fields)),
-        "up to date, 10th percentile": percent(tenth.up_to_date, tenth.up),
+        **upkeep_rows(ranked),
         "median": percentile(gaps, 50),
         "90th percentile": percentile(gaps, 90),
         "longest": gaps[-1],
@@ -215,8 +272,7 @@ def audit_report(strategy, seconds, fields):
         "exposures in a pair": percent(2 * pairs, exposures),
         "a field's nights with a pair": percent(sum(len(own.paired_nights) for own in fields), sum(seen)),
     }
-    assert {label: cell.replace(",", "") for label, cell in cells.items()} == {
-        label: str(value) for label, value in expected.items()}, (cells, expected)
+    assert cells == {label: str(value) for label, value in expected.items()}, (cells, expected)
 
 
 def audit(spent):
@@ -252,6 +308,11 @@ def audit(spent):
         else:
             unpaired[start] = row["field"]
 
+        group = terms(row["field"])
+        goal = group.get("depth_goals", {}).get(row["filter"], inf)
+        assert uses(group, row["filter"]), row
+        assert fields[row["field"]].stacks[row["filter"]] < 10 ** (0.8 * (goal + STACK_ERROR)), row
+
         fields[row["field"]].add(row, evening // 86400)
         exposing[row["filter"]] += end - start
         overhead, changing = overhead + start - picked, changing + change
@@ -262,12 +323,14 @@ def audit(spent):
     assert (seconds["moving"], seconds["changing_filters"]) == (overhead - changing, changing)
     assert seconds["dark"] == seconds["exposing"] + overhead + seconds["idle"] + seconds["closed"]
     audit_fields(spent["strategy"], fields)
-    audit_report(spent["strategy"], {**seconds, "filters": exposing}, [fields[name] for name in catalog])
+    audit_report(spent["strategy"], {**seconds, "filters": exposing}, fields)
 
 
 catalog = {row["name"]: (float(row["ra"]), float(row["dec"])) for row in rows(fields_path)}
+group_of = {row["name"]: row["group"] for row in rows(fields_path) if groups}
 times = list(rows("tables/time.csv"))
 assert [spent["strategy"] for spent in times] == [each["name"] for each in survey["strategies"]]
+assert list(times[0])[7:] == [f"charged_{name}" for name in groups]
 assert len({(spent["dark"], spent["closed"]) for spent in times}) == 1
 
 # The dark time, sampled every five minutes.

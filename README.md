@@ -131,6 +131,11 @@ out of date. The survey-wide percentiles of depth leave out fields whose group d
   follow the rule exactly. It's never up to date on more nights than it's up, and leaving out
   exposures can't raise its count. Finding those nights, and turning the counts into the report's
   percentages, are only tested.
+- **Groups.** Each group is charged exactly its own fields' exposures, from pick to end, and never more
+  than its `max_hours`. The charges add up to the season's moving, changing and exposing seconds. No
+  field is exposed in a filter that its group doesn't use, or in which its recorded stack had reached
+  the goal. Reading the groups, adding up a stack and turning it into a depth, that the search passes
+  over nothing that a group may have, and the groups' rows and columns are only tested.
 - **Dates.** A survey that's accepted has no night before 1800 or after 2200. That the seasons between
   are accepted is only tested.
 
@@ -151,6 +156,8 @@ about pairs relies on that, and the program would stop if it were false.
 - That moves and filter changes are paid for in full, and that each night has its month's weather.
   Whole seasons are compared, exposure by exposure, with a plain version.
 - That the best-scoring field is picked, and that one is found if there is one, against a plain search.
+- What a group is due, and its own `revisit_nights` and average. That `group_share` and a `group`
+  column change nothing in a survey without groups.
 - That the weather has the statistics that were given, and is the same for every strategy.
 - The nights when a field is up, against looking at every second. That they include each night when
   it's exposed, and are the same for every strategy and weather seed.

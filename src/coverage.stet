@@ -63,10 +63,17 @@ pub data GroupRecord {
 
 // What proofs remember of an exposure. If it completed a pair, `partner` is when the pair's first
 // exposure started.
-pub data Visit { night: Int, field: Size, start: Second, end: Second, partner: Second? }
+pub data Visit {
+  night: Int,
+  field: Size,
+  picked_at: Second,
+  start: Second,
+  end: Second,
+  partner: Second?,
+}
 
 pub spec fn Exposure.visit(self, night: Int, partner: Second?) -> Visit {
-  Visit { night, field: @field, start: @start, end: @end, partner }
+  Visit { night, field: @field, picked_at: @picked_at, start: @start, end: @end, partner }
 }
 
 spec fn has_first_visit(history: [Visit], night: Int, field: Int, start: Second) -> Bool {
@@ -118,6 +125,15 @@ pub type Coverage {
   claim @fields.sum(field => field.pairs) == @history.count(visit => visit.partner is not none)
   claim @filters.sum(filter => filter.exposing_seconds)
     == @history.sum(visit => visit.end - visit.start)
+  claim @groups.sum(group => group.charged_seconds)
+    == @history.sum(visit => visit.end - visit.picked_at)
+  claim every at, group in @groups {
+    group.charged_seconds == @history.sum(visit => if @group_of.get(visit.field) == at {
+      visit.end - visit.picked_at
+    } else {
+      0
+    })
+  }
   // What waits in a field's book is an exposure of that field tonight, and is in no pair yet.
   claim every at, field in @fields {
     every start in field.tonight.unpaired {
@@ -135,6 +151,8 @@ pub fn Coverage.new(
   window: PairWindow,
 ) -> Coverage {
   claim result.history.is_empty() and result.window == window
+  claim result.group_of == group_of and result.groups.size == group_count
+  claim every group in result.groups { group.charged_seconds == 0 }
 
   untouched = FieldRecord {
     effective_seconds: List.filled(filter_count, 0.0),
@@ -158,6 +176,7 @@ pub fn Coverage.begin_night(edit self, night: Int) {
   // No pair can reach back to an earlier night.
   claim every field in @fields { field.tonight.unpaired.is_empty() }
   claim @night == night and @history == old @history and @window == old @window
+  claim @group_of == old @group_of and identical(@groups, old @groups)
 
   @night = night
   for edit field in @fields { field.tonight = PairBook(@window) }
@@ -169,6 +188,12 @@ pub fn Coverage.record(edit self, exposure: Exposure) -> Second? {
 
   claim @history == old @history + [exposure.visit(@night, result)]
   claim @night == old @night and @window == old @window
+  claim @group_of == old @group_of and @groups.size == old @groups.size
+  claim every at, group in @groups {
+    group.charged_seconds
+      == (old @groups)[at].charged_seconds
+        + if @group_of.get(exposure.field) == at { exposure.end - exposure.picked_at } else { 0 }
+  }
 
   @latest = exposure.start
   @filters[exposure.filter].exposing_seconds += exposure.end - exposure.start

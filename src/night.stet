@@ -1,8 +1,9 @@
 // Plays one stretch of darkness, from its first second to its last.
 import ./coverage { Coverage, Exposure, Visit }
 import ./direction { Direction }
-import ./scheduler { Pick, Scheduler, Situation }
+import ./scheduler { Pick, Scheduler, Situation, keeps_terms }
 import ./sky { Second }
+import ./survey { Survey }
 import ./telescope
 import ./timesheet { Span, Tally, Timesheet }
 import ./weather { Conditions, DayWeather }
@@ -53,6 +54,14 @@ spec fn closed_seconds(weather: DayWeather, start: Int, end: Int) -> Int {
   range_list(start, end).count(second => not weather.is_open(second))
 }
 
+pub spec fn is_within_hours(survey: Survey, coverage: Coverage) -> Bool {
+  every at, record in coverage.groups {
+    if survey.played_groups().get(at) is some(group) and group.max_hours is some(hours) {
+      record.charged_seconds <= 3600 * hours
+    }
+  }
+}
+
 pub fn play(
   scheduler: Scheduler,
   span: Span,
@@ -92,6 +101,31 @@ pub fn play(
     == old coverage.history + result.entries.map(entry => entry.visit(coverage.night))
   claim coverage.night == old coverage.night and coverage.window == old coverage.window
 
+  // Every exposure keeps its group's terms, and no group goes past its hours.
+  claim before Coverage.record(so_far, exposure) {
+    keeps_terms(
+      scheduler.survey,
+      so_far,
+      exposure.field,
+      exposure.filter,
+      exposure.end - exposure.picked_at,
+    )
+  }
+
+  claim if is_within_hours(scheduler.survey, old coverage) {
+    is_within_hours(scheduler.survey, coverage)
+  }
+
+  claim coverage.group_of == old coverage.group_of
+    and coverage.groups.size == old coverage.groups.size
+
+  // The groups are charged exactly the seconds of moving, changing filters and exposing.
+  claim coverage.groups.sum(group => group.charged_seconds)
+    == (old coverage).groups.sum(group => group.charged_seconds)
+      + result.tally.moving
+      + result.tally.changing_filters
+      + result.tally.exposing
+
   // The telescope is idle only when the scheduler has found nothing, and for a minute at most.
   claim before Timesheet.spend(_, activity, seconds) {
     if activity == :idle { seconds <= 60 and last Scheduler.choose returned none }
@@ -107,6 +141,17 @@ pub fn play(
   while sheet.now < span.end {
     invariant every entry in entries { stays_within_limits(scheduler, entry.exposure) }
     invariant sheet.span == span
+    invariant coverage.groups.sum(group => group.charged_seconds)
+      == (old coverage).groups.sum(group => group.charged_seconds)
+        + sheet.tally.moving
+        + sheet.tally.changing_filters
+        + sheet.tally.exposing
+    invariant coverage.group_of == old coverage.group_of
+      and coverage.groups.size == old coverage.groups.size
+    invariant if is_within_hours(scheduler.survey, old coverage) {
+      is_within_hours(scheduler.survey, coverage)
+    }
+
     invariant coverage.night == old coverage.night and coverage.window == old coverage.window
     invariant coverage.history
       == old coverage.history + entries.map(entry => entry.visit(coverage.night))

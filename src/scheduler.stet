@@ -99,6 +99,29 @@ inline fn FieldOutlook.hoped(self, outlook: FilterOutlook) -> Merits {
   }
 }
 
+// The rule for an exposure that's about to be added to `coverage`, and takes `seconds` from its
+// pick to its end: its group uses the filter and has the hours, and its field isn't yet at its
+// goal.
+pub spec fn keeps_terms(
+  survey: Survey,
+  coverage: Coverage,
+  field: Int,
+  filter: Int,
+  seconds: Int,
+) -> Bool {
+  number = coverage.group_of.get(field) else return false
+  group = survey.played_groups().get(number) else return false
+  charged = coverage.groups.get(number)?.charged_seconds else return false
+  band = survey.filters.get(filter) else return false
+  record = coverage.fields.get(field) else return false
+  stack = record.effective_seconds.get(filter) else return false
+  if group.filters is some(names) and not names.has(band.name) { return false }
+  if group.max_hours is some(hours) and charged + seconds > 3600 * hours { return false }
+  not (group.depth_goals.get(band.name) is some(goal)
+    and band.stacked_depth(stack) is some(reached)
+    and reached >= goal)
+}
+
 // Returns none if no field can be taken now. A tie goes to the first field, and then the first
 // filter.
 //
@@ -106,6 +129,15 @@ inline fn FieldOutlook.hoped(self, outlook: FilterOutlook) -> Merits {
 // go no further.
 pub fn Scheduler.choose(self, now: Situation, coverage: Coverage) -> Pick? {
   claim if result is some(pick) { @allows(pick, now) }
+  claim if result is some(pick) {
+    keeps_terms(
+      @survey,
+      coverage,
+      pick.field,
+      pick.filter,
+      pick.move_seconds + pick.change_seconds + pick.exposure_seconds,
+    )
+  }
 
   groups = @outlooks(now, coverage)
   too_low = @survey.telescope.min_altitude.to_radians().sin() - 1e-9
@@ -181,6 +213,15 @@ pub fn Scheduler.allows(self, pick: Pick, now: Situation) -> Bool {
 // Returns whether the field's group may have this exposure. The outlooks only save time, by ruling
 // out most of what this would refuse.
 fn Scheduler.is_within_terms(self, pick: Pick, coverage: Coverage) -> Bool {
+  // It refuses nothing that the rule allows, such as an exposure that reaches the limit exactly.
+  claim result == keeps_terms(
+    @survey,
+    coverage,
+    pick.field,
+    pick.filter,
+    pick.move_seconds + pick.change_seconds + pick.exposure_seconds,
+  )
+
   hint.no_inline()  // Inlined, it slows the loop over fields.
 
   number = coverage.group_of[pick.field]

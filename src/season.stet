@@ -90,6 +90,21 @@ pub fn play<E>(
       and every visit in result.coverage.history { is_in_its_night(visit, nights) }
   }
 
+  // Each group is charged its own fields' exposures, by the claims of Coverage. None is over its
+  // hours, and together they're charged exactly the seconds of moving, changing and exposing.
+  claim if succeeds {
+    result.coverage.group_of == fields.map(field => field.group)
+      and result.coverage.groups.size == survey.played_groups().size
+      and night.is_within_hours(survey, result.coverage)
+      and result.coverage.groups.sum(group => group.charged_seconds)
+        == result.tally.moving + result.tally.changing_filters + result.tally.exposing
+  }
+
+  // A night keeps each group's terms, so those have to be the survey's, for the fields' own groups.
+  claim before night.play(given, _, _, _, so_far) {
+    identical(given.survey, survey) and so_far.group_of == fields.map(field => field.group)
+  }
+
   // A night keeps to its scheduler's limits, so those have to be the survey's own, at its own site.
   claim before night.play(given, _, _, _, _) {
     identical(given.survey.telescope, survey.telescope)
@@ -125,6 +140,11 @@ pub fn play<E>(
     invariant every pass_on(_, entry, _) returned _ { is_among(entry, coverage.history) }
     invariant tally.exposing == coverage.history.sum(visit => visit.end - visit.start)
     invariant coverage.window == survey.pair_window
+    invariant coverage.group_of == fields.map(field => field.group)
+    invariant coverage.groups.size == survey.played_groups().size
+    invariant night.is_within_hours(survey, coverage)
+    invariant tally.moving + tally.changing_filters + tally.exposing
+      == coverage.groups.sum(group => group.charged_seconds)
     invariant every visit in coverage.history { is_in_its_night(visit, nights) }
 
     targets = sky.precessed(catalog, tonight.noon)
@@ -136,6 +156,11 @@ pub fn play<E>(
       invariant every pass_on(_, entry, _) returned _ { is_among(entry, coverage.history) }
       invariant tally.exposing == coverage.history.sum(visit => visit.end - visit.start)
       invariant coverage.window == survey.pair_window
+      invariant coverage.group_of == fields.map(field => field.group)
+      invariant coverage.groups.size == survey.played_groups().size
+      invariant night.is_within_hours(survey, coverage)
+      invariant tally.moving + tally.changing_filters + tally.exposing
+        == coverage.groups.sum(group => group.charged_seconds)
       invariant every visit in coverage.history { is_in_its_night(visit, nights) }
       invariant coverage.night == number
 

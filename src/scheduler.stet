@@ -1,6 +1,5 @@
 // Chooses each exposure: of all the fields and filters that the telescope may take, the one that a
 // strategy's weights score highest.
-import hint
 import ./coverage { Coverage, FieldRecord }
 import ./depth { ExposureSeconds, QualityCeiling }
 import ./direction { Direction }
@@ -164,14 +163,16 @@ pub fn Scheduler.choose(self, now: Situation, coverage: Coverage) -> Pick? {
     // so it would then be done for every field.
     var has_hope = false
     for outlook in group.filters {
-      if score(@weights, prospect.hoped(outlook)) > best_score { has_hope = true }
+      if score(@weights, prospect.hoped(outlook)) > best_score
+          and prospect.depths[outlook.filter] <= outlook.ample_depth {
+        has_hope = true
+      }
     }
 
     if not has_hope { continue }
     for outlook in group.filters {
       hoped = prospect.hoped(outlook)
       if score(@weights, hoped) <= best_score { continue }
-      if prospect.depths[outlook.filter] > outlook.ample_depth { continue }
 
       (pick, real_score) = @assess(field, outlook.filter, hoped, now, record) else continue
       if real_score > best_score and @is_within_terms(pick, coverage) {
@@ -222,8 +223,6 @@ fn Scheduler.is_within_terms(self, pick: Pick, coverage: Coverage) -> Bool {
     pick.move_seconds + pick.change_seconds + pick.exposure_seconds,
   )
 
-  hint.no_inline()  // Inlined, it slows the loop over fields.
-
   number = coverage.group_of[pick.field]
   group = @survey.played_groups()[number]
   filter = @survey.filters[pick.filter]
@@ -243,8 +242,6 @@ fn Scheduler.priced(self, field: Size, filter: Size, now: Situation) -> Pick {
 }
 
 fn Scheduler.outlooks(self, now: Situation, coverage: Coverage) -> List<GroupOutlook> {
-  hint.no_inline()  // Inlined, it slows the loop over fields.
-
   ceilings = @survey.filters.map(filter => filter.quality_ceiling(now.sky, now.conditions))
   charges = coverage.groups.map(record => record.charged_seconds)
   behind = hours_behind_shares(@survey.played_groups(), charges)

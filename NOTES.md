@@ -1,7 +1,13 @@
 # Notes
 
 ## Open questions about the spec
-None.
+A sequence, as it was asked for, stops only for dawn or the dome, but then it could break rules 1, 9
+and 10. Those rules win. Are these the right ways to keep them?
+- **Limits and hours.** If the next exposure would be too low, too near the moon or past the group's
+  `max_hours`, the sequence ends there, as it does at dawn, even if a later filter's would fit.
+- **Goals.** A sequence passes over a filter in which the field has reached its goal, even partway
+  through that filter's exposures, and goes on to the next. So a field that's at its goal in one
+  filter no longer gets that color, and a group that always needs every color should set no goals.
 
 ## Rules that must always hold
 1. The telescope is never sent to a field that's below the altitude limit or too near the moon.
@@ -22,13 +28,18 @@ None.
     goal.
 11. A survey without `groups` has no trace of them in its report or tables. There, `group` columns are
     ignored and `group_share` does nothing.
+12. No other field is exposed in the middle of a sequence, and no sequence goes on after a dawn or a
+    closing of the dome.
+13. A survey in which no group has `exposures_per_filter` has no sequences: the weights pick each of
+    its exposures.
 
 ## Other rules
 - A night is the darkness between one local mean noon and the next, and has the first noon's date.
-  That holds in a polar winter too, so no pair spans a noon.
+  That holds in a polar winter too, so no pair or sequence spans a noon.
 - Altitudes leave out refraction. In the years that a season may have, the moon's position is good to
   about 0.1 degrees.
-- A field has to stay within both limits from when it's picked until its exposure ends.
+- A field has to stay within both limits from when it's picked until its exposure ends. In a
+  sequence, each later exposure counts as picked when the one before it ends.
 - The moon's limit applies while the moon is down too. It allows for the moon moving a degree an
   hour, so it's a little wider than was asked.
 - Cloud and seeing are the same all over the sky, are independent, and change every five minutes.

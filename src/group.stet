@@ -4,6 +4,7 @@ import ./depth { Filter }
 import ./survey { BadInput, Name, Nights }
 
 pub type Hours = Int where it >= 0, "must be 0 or more"
+pub type Repeats = Int where it >= 1, "must be at least 1"
 pub type Share = F64 where it > 0.0, "must be above 0"
 
 pub data Group is Json {
@@ -13,6 +14,7 @@ pub data Group is Json {
   depth_goals: Map<Text, F64> = Map(),  // Magnitudes, by the filter's name.
   max_hours: Hours? = none,
   share: Share = 1.0,  // Of the charged time, relative to the other groups' shares.
+  exposures_per_filter: Repeats? = none,  // With none, its fields aren't taken in sequences.
 }
 
 pub fn Group.uses_filter(self, name: Str) -> Bool {

@@ -139,6 +139,18 @@ test "a mistake in the groups is named" {
   expect problem_with_groups(`[{"name": "a", "depth_goals": {"r": 26, "r": 27}}]`).contains("twice")
 }
 
+fn problem_with_repeats(value: Str) -> Text {
+  problem_with_groups(`[{"name": "a", "exposures_per_filter": ` + value + "}]")
+}
+
+test "exposures_per_filter is a whole number of 1 or more" {
+  expect problem_with_repeats(each("1", "9223372036854775807")) == "accepted"
+  expect problem_with_repeats(each("0", "-1"))
+    == `"groups[0].exposures_per_filter": must be at least 1`
+  expect problem_with_repeats(each("1.5", `"2"`, "true", "[2]", "9223372036854775808"))
+    .starts_with(`"groups[0].exposures_per_filter": `)
+}
+
 test "a mistake in a group's filters or goals is named" {
   (settings, problem) = each(
     (`"filters": []`, "has an empty list of filters"),

@@ -28,6 +28,11 @@ pub fn Group.is_at_goal(self, filter: Filter, effective_seconds: F64) -> Bool {
     and depth >= goal
 }
 
+// Returns whether a field with this stack may still be taken in the filter.
+pub fn Group.wants(self, filter: Filter, effective_seconds: F64) -> Bool {
+  @uses_filter(filter.name) and not @is_at_goal(filter, effective_seconds)
+}
+
 // Returns whether the group may be charged this many seconds in all.
 pub fn Group.can_afford(self, seconds: Int) -> Bool {
   // A limit in seconds might not fit in an Int.

@@ -226,9 +226,8 @@ fn Scheduler.is_within_terms(self, pick: Pick, coverage: Coverage) -> Bool {
   number = coverage.group_of[pick.field]
   group = @survey.played_groups()[number]
   filter = @survey.filters[pick.filter]
-  group.uses_filter(filter.name)
+  group.wants(filter, coverage.fields[pick.field].effective_seconds[pick.filter])
     and group.can_afford(coverage.groups[number].charged_seconds + pick.seconds())
-    and not group.is_at_goal(filter, coverage.fields[pick.field].effective_seconds[pick.filter])
 }
 
 fn Scheduler.priced(self, field: Size, filter: Size, now: Situation) -> Pick {

@@ -2,7 +2,7 @@
 import random
 import time
 import ./depth { Filter }
-import ./group { Group, Groups, Hours }
+import ./group { Group, Groups, Hours, Repeats }
 import ./pairs { PairWindow }
 import ./sky { Second, Site }
 import ./survey { Field, Nights, Strategy, Survey, Weights }
@@ -73,6 +73,7 @@ fn draw_group(name: Str, edit rng: random.Rng) -> Group {
   if rng.chance(0.5) { group.revisit_nights = Nights(1 + rng.below(5)) }
   if rng.chance(0.5) { group.max_hours = Hours(rng.below(4)) }
   if rng.chance(0.5) { group.share = 0.1 + 3.0 * rng.float() }
+  if rng.chance(0.5) { group.exposures_per_filter = Repeats(1 + rng.below(4)) }
   choices: List<List<Text>> = [["g"], ["z"], ["z", "g"]]
   if rng.chance(0.5) { group.filters = choices[rng.below(3)] }
 

@@ -2,6 +2,7 @@
 import ./coverage { Coverage, Exposure, Visit }
 import ./direction { Direction }
 import ./scheduler { Pick, Scheduler, Situation, keeps_terms }
+import ./sequence { Step }
 import ./sky { Second }
 import ./survey { Survey }
 import ./telescope
@@ -138,6 +139,7 @@ pub fn play(
   }
 
   var sheet = Timesheet(span), entries = List<Entry>()
+  var just_taken: Step? = none
   while sheet.now < span.end {
     invariant every entry in entries { stays_within_limits(scheduler, entry.exposure) }
     invariant sheet.span == span
@@ -174,6 +176,8 @@ pub fn play(
       entries[at - 1].exposure.end <= entries[at].exposure.picked_at
     }
 
+    // Only an exposure puts this back, so no sequence outlasts a closing or a wait.
+    previous = just_taken.take()
     deadline = min(weather.next_dome_change(sheet.now), span.end)
     conditions = weather.at(sheet.now)
     if conditions.is_closed {
@@ -189,12 +193,13 @@ pub fn play(
       deadline,
     }
 
-    pick = scheduler.choose(now, coverage) else {
+    (pick, step) = scheduler.next(previous, now, coverage) else {
       sheet.spend(:idle, min(idle_seconds, deadline - sheet.now))
       continue
     }
 
     entries.push(expose(scheduler, pick, weather, edit sheet, edit coverage))
+    just_taken = step
     mount = Mount {
       pointing: scheduler.targets[pick.field],
       stopped_at: sheet.now,

@@ -1,4 +1,5 @@
 import ./fixtures { pachon, small_survey, utc }
+import ./group { Group, Repeats }
 import ./survey { Weights }
 
 // A night at new moon, with the telescope at the zenith and its first filter in place.
@@ -13,8 +14,13 @@ table conditions_of(letter: u8) -> Conditions {
 
 // `dome` has a letter for each five minutes: o for open and clear, and x for closed. The letter c
 // is cloud that leaves a tenth of an exposure effective, and b is blur that leaves a quarter.
-fn play_among(targets: [Direction], seconds: Int, dome: Str, weights: Weights) -> Logbook {
-  survey = small_survey()
+fn play_among(
+  targets: [Direction],
+  seconds: Int,
+  dome: Str,
+  weights: Weights,
+  survey: Survey = small_survey(),
+) -> Logbook {
   var mount = Mount { pointing: overhead(), stopped_at: dusk(), filter: 0 }
   var coverage = Coverage(List.filled(targets.size, 0), 1, 2, survey.pair_window)
   play(
@@ -99,4 +105,79 @@ test "an idle telescope looks again after a minute" {
 
   log = play_with(rising, 900, "ooo")
   expect log.entries[0].exposure.picked_at == dusk() + picked_after
+}
+
+fn repeating(times: Repeats) -> Group { Group { name: "deep", exposures_per_filter: times } }
+
+// Both fields are overhead, and the weights always want one that hasn't been seen tonight, or else
+// the first, in g if there's time. A g takes 304 seconds and a z 204, with 120 more for a change.
+fn play_sequences(group: Group, seconds: Int, dome: Str) -> Logbook {
+  survey = Survey { ..small_survey(), groups: [group] }
+  play_among([overhead(), overhead()], seconds, dome, Weights { revisit: 1.0 }, survey)
+}
+
+// Names each exposure by its field and its filter.
+fn taken(log: Logbook) -> Text {
+  names = ["g", "z"]
+  log.entries.map(entry => "{entry.exposure.field}{names[entry.exposure.filter]}").join(" ")
+}
+
+test "a sequence stays on its field, and pays for settling and changes like any exposures" {
+  log = play_sequences(repeating(2), 3000, "oooooooooo")
+  expect taken(log) == "0g 0g 0z 0z 1g 1g 1z 1z 0g"
+  expect starts(log)[..5] == [4, 308, 732, 936, 1260]
+  expect log.tally == Tally { exposing: 2300, moving: 36, changing_filters: 480, idle: 184 }
+}
+
+test "a sequence ends where dawn would cut it short, and the weights pick again at once" {
+  // The second z would end at 1136, and the second g at 608.
+  expect taken(play_sequences(repeating(2), 1136, "oooo")) == "0g 0g 0z 0z"
+  expect taken(play_sequences(repeating(2), 1135, "oooo")) == "0g 0g 0z"
+
+  log = play_sequences(repeating(1), 627, "ooo")
+  expect taken(log) == "0g 1g" and starts(log) == [4, 308]
+}
+
+test "what a closing drops isn't made up when the dome opens" {
+  expect taken(play_sequences(repeating(2), 1520, "oooxoo")) == "0g 0g 1g"
+}
+
+test "a sequence doesn't outlast a closing that comes just as an exposure ends" {
+  var survey = Survey { ..small_survey(), groups: [repeating(2)] }
+  survey.telescope.settle_seconds = 0
+  log = play_among([overhead(), overhead()], 1000, "oxoo", Weights { revisit: 1.0 }, survey)
+  expect log.entries[0].exposure.end == dusk() + 300
+  expect taken(log) == "0g 1g"
+}
+
+test "the longest sequence lasts until dawn" {
+  expect taken(play_sequences(repeating(Int.max_value()), 1300, "ooooo")) == "0g 0g 0g 0g"
+}
+
+test "a sequence ends before it would pass its group's hours" {
+  // A twelfth g would end at 3648. The weights then find nothing that's short enough.
+  log = play_sequences(Group { ..repeating(20), max_hours: 1 }, 6000, "o".repeat(20))
+  expect taken(log) == List.filled(11, "0g").join(" ")
+  expect log.tally.idle == 6000 - 11 * 304
+}
+
+test "a sequence passes over a filter that reaches its goal" {
+  group = Group { ..repeating(3), depth_goals: Map.of_pairs([(Text("g"), 24.8)]) }
+  expect taken(play_sequences(group, 1800, "oooooo")) == "0g 0g 0z 0z 0z 1g"
+}
+
+test "a sequence ends before its field would be too low or too near the moon" {
+  var survey = Survey { ..small_survey(), groups: [repeating(9)] }
+  (target, other) = (overhead(), pachon.zenith_at(dusk() + 800))
+  if each(true, false) {
+    // The first field sinks 3.6 degrees in 1000 seconds, which is during its fourth exposure.
+    survey.telescope.min_altitude = 86.4
+  } else {
+    // The moon is closing in. An exposure may be picked up to 760, which is during the third.
+    nearest = target.degrees_from(pachon.sky_at(dusk() + 760).moon) - 304.0 * sky.max_moon_rate
+    survey.telescope.min_moon_distance = nearest
+  }
+
+  log = play_among([target, other], 1300, "ooooo", Weights { revisit: 1.0 }, survey)
+  expect taken(log) == "0g 0g 0g 1g"
 }

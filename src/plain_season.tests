@@ -6,7 +6,7 @@ import ./coverage { Coverage, Exposure }
 import ./darkness
 import ./direction { Direction }
 import ./night { Entry }
-import ./scheduler { Scheduler, Situation }
+import ./scheduler { Pick, Scheduler, Situation }
 import ./season { Outcome }
 import ./sky
 import ./survey { Field, Survey, Weights }
@@ -25,6 +25,52 @@ fn ever_rises(survey: Survey, field: Field) -> Bool {
   }
 
   false
+}
+
+// Lists the fields and filters that are to follow a pick by the weights.
+fn rest_of_sequence(survey: Survey, fields: [Field], pick: Pick) -> List<(Size, Size)> {
+  group = survey.played_groups()[fields[pick.field].group]
+  times = group.exposures_per_filter else return []
+  var rest = List.filled(times - 1, (pick.field, pick.filter))
+  for at, filter in survey.filters {
+    if group.filters is some(names) and not names.has(filter.name) { continue }
+    if at != pick.filter { rest.grow_by(times, (pick.field, at)) }
+  }
+
+  rest
+}
+
+// Takes the next exposure from the rest of a sequence, or else drops all that's left.
+fn take_from(
+  edit rest: List<(Size, Size)>,
+  scheduler: Scheduler,
+  now: Situation,
+  coverage: Coverage,
+) -> Pick? {
+  survey = scheduler.survey
+  while not rest.is_empty() {
+    (field, filter) = rest.remove(0)
+    number = coverage.group_of[field]
+    group = survey.played_groups()[number]
+    band = survey.filters[filter]
+    stacked = band.stacked_depth(coverage.fields[field].effective_seconds[filter])
+    if stacked is some(depth) and group.depth_goals.get(band.name) is some(goal) and depth >= goal {
+      continue
+    }
+
+    move_seconds = survey.telescope.settle_seconds
+    change_seconds = if filter == now.filter { 0 } else { survey.telescope.filter_change_seconds }
+    seconds = move_seconds + change_seconds + band.exposure_seconds
+    charged = coverage.groups[number].charged_seconds
+    if now.sky.time + seconds > now.deadline { break }
+    if not survey.telescope.may_follow(scheduler.targets[field], now.sky, seconds) { break }
+    if group.max_hours is some(hours) and charged + seconds > 3600 * hours { break }
+    exposure_seconds = band.exposure_seconds
+    return Pick { field, filter, move_seconds, change_seconds, exposure_seconds }
+  }
+
+  rest.clear()
+  none
 }
 
 pub fn play(survey: Survey, fields: [Field], weights: Weights) -> Played {
@@ -53,9 +99,10 @@ pub fn play(survey: Survey, fields: [Field], weights: Weights) -> Played {
     coverage.begin_night(number)
 
     for span in darkness.dark_spans(site, noon, survey.night_sun_altitude) {
-      var now = span.start, deadline = span.start
+      var now = span.start, deadline = span.start, rest = List<(Size, Size)>()
       while now < span.end {
         if day.at(now).is_closed {
+          rest.clear()
           tally.closed += 1
           now += 1
           continue
@@ -71,12 +118,14 @@ pub fn play(survey: Survey, fields: [Field], weights: Weights) -> Played {
           deadline,
         }
 
-        pick = scheduler.choose(situation, coverage) else {
+        planned = take_from(edit rest, scheduler, situation, coverage)
+        pick = planned else scheduler.choose(situation, coverage) else {
           tally.idle += min(60, deadline - now)
           now += min(60, deadline - now)
           continue
         }
 
+        if planned is none { rest = rest_of_sequence(survey, fields, pick) }
         target = targets[pick.field]
         chosen = survey.filters[pick.filter]
         move = survey.telescope.move_seconds(situation.pointing, target)

@@ -1,9 +1,10 @@
 // Chooses each exposure: of all the fields and filters that the telescope may take, the one that a
-// strategy's weights score highest.
+// strategy's weights score highest, unless a sequence is under way.
 import ./coverage { Coverage, FieldRecord }
 import ./depth { ExposureSeconds, QualityCeiling }
 import ./direction { Direction }
 import ./group { hours_behind_shares }
+import ./sequence { Step }
 import ./sky { Second, Sky }
 import ./survey { Survey, Weights }
 import ./weather { Conditions }
@@ -119,6 +120,26 @@ pub spec fn keeps_terms(
   not (group.depth_goals.get(band.name) is some(goal)
     and band.stacked_depth(stack) is some(reached)
     and reached >= goal)
+}
+
+// Returns the next exposure and its place in a sequence, or none if no field can be taken now.
+// `previous` is the place of the exposure that has just ended, if one has.
+pub fn Scheduler.next(self, previous: Step?, now: Situation, coverage: Coverage) -> (Pick, Step)? {
+  if previous is some(step) and @carry_on(step, now, coverage) is some(following) {
+    return following
+  }
+
+  pick = try @choose(now, coverage)
+  (pick, Step.first(pick.field, pick.filter))
+}
+
+// Returns none if the sequence is complete, or ends here because its next exposure isn't allowed.
+fn Scheduler.carry_on(self, previous: Step, now: Situation, coverage: Coverage) -> (Pick, Step)? {
+  group = @survey.played_groups()[coverage.group_of[previous.field]]
+  stacks = coverage.fields[previous.field].effective_seconds
+  step = try previous.next(group, @survey.filters, stacks)
+  pick = @priced(step.field, step.filter, now)
+  if @allows(pick, now) and @is_within_terms(pick, coverage) { (pick, step) } else { none }
 }
 
 // Returns none if no field can be taken now. A tie goes to the first field, and then the first

@@ -227,7 +227,9 @@ fn Scheduler.assess(
   (pick, score(@weights, merits))
 }
 
-pub fn Scheduler.allows(self, pick: Pick, now: Situation) -> Bool {
+// This, `may_follow` and `lowest_altitude` are inline to keep them in the search's loop, which is
+// otherwise 3% slower.
+pub inline fn Scheduler.allows(self, pick: Pick, now: Situation) -> Bool {
   pick.seconds() <= now.deadline - now.sky.time
     and @survey.telescope.may_follow(@targets[pick.field], now.sky, pick.seconds())
 }

@@ -96,7 +96,7 @@ pub proof fn forecast_holds(
 }
 
 // Returns whether a target is within both limits now, and stays within them for `seconds`.
-pub fn Telescope.may_follow(self, target: Direction, now: Sky, seconds: Int) -> Bool {
+pub inline fn Telescope.may_follow(self, target: Direction, now: Sky, seconds: Int) -> Bool {
   claim every later: Sky {
     if result and is_as_forecast(target, now, seconds, later) { @is_within_limits(target, later) }
   }
@@ -106,7 +106,7 @@ pub fn Telescope.may_follow(self, target: Direction, now: Sky, seconds: Int) -> 
 }
 
 // A target is lowest at one end of the time, unless it passes under the pole in between.
-fn lowest_altitude(target: Direction, zenith: Direction, seconds: Int) -> F64 {
+inline fn lowest_altitude(target: Direction, zenith: Direction, seconds: Int) -> F64 {
   along = target.x * zenith.x + target.y * zenith.y
   across = target.x * zenith.y - target.y * zenith.x
   first_hour_angle = across.atan2(along)

@@ -59,7 +59,7 @@ numbers.
 | `strategies` | Each has a `name` and `weights`. |
 
 Of all the fields and filters that it may take, the scheduler picks the one with the highest weighted
-sum. A weight that's left out is 0.
+sum, unless it's in the middle of a [sequence](#sequences). A weight that's left out is 0.
 
 | Weight | What it multiplies |
 |-|-|
@@ -88,6 +88,7 @@ Without `groups`, that column is ignored and `group_share` does nothing.
 | `depth_goals` | Magnitudes by filter, such as `{"r": 26.5}`. Once a field's unrounded stacked depth reaches the goal, it's not taken in that filter again, even for a pair. |
 | `max_hours` | A whole number, for the season. A group is *charged* the moving, filter-changing and exposing seconds of its exposures, and one that would take it past this is never picked. |
 | `share` | Above 0, and 1 by default. A group is *due* its share, as a fraction of all the groups' shares, of all the time charged so far. |
+| `exposures_per_filter` | A whole number, 1 or more. Its fields are then taken in [sequences](#sequences) of filters. |
 
 A share counts only in a strategy that weights `group_share`, since `evenness` compares a field with
 its own group. `filter_share` is survey-wide. [The second example](example/groups/survey.json) puts
@@ -110,6 +111,28 @@ The report ends with such a section for each group. `at goal` is a percentage of
 that are ever up. A field that may no longer be taken is still up, so a group that has finished falls
 out of date. The survey-wide percentiles of depth leave out fields whose group doesn't use the filter.
 `STRATEGY-fields.csv` gains a `group` column, and `time.csv` each group's seconds as `charged_NAME`.
+
+### Sequences
+
+To get a field's colors from one night, give its group `exposures_per_filter`. When the weights pick
+one of its fields, that exposure begins a *sequence*. The telescope stays on the field, whatever the
+weights, and takes it that many times in the picked filter, counting the first. It then takes it that
+many times in each of the group's other filters, in the survey's order. With g, r and i, a setting of
+2 and a pick in r, that's r, r, g, g, i, i. Then the weights pick again, perhaps the same field.
+
+- Only the first exposure is scored, by itself, so a sequence may begin without time for all of it.
+- Each exposure follows straight after the one before, and pays for settling and any change of filter.
+  It counts toward depth, visits, pairs and the group's hours like any other, and has its own row in
+  `STRATEGY-exposures.csv`.
+- A sequence ends early if dawn or the dome's closing would cut its next exposure short, or if that
+  would be too low, too near the moon or past the group's `max_hours`. The weights pick again at once,
+  and the rest is never made up.
+- It passes over a filter as soon as the field has reached its goal there, and goes on to the next.
+  So leave out `depth_goals` if you need every color all season.
+
+In the second example, `shared` gets all three filters on 1% of the nights when it visits a deep field.
+With `"exposures_per_filter": 1` in the deep group, it gets them on 97%. The filter changes come out
+of the group's hours, so its stacks end up as much as 0.6 magnitudes shallower.
 
 ## What's proved, and what's tested
 
@@ -168,4 +191,5 @@ about pairs relies on that, and the program would stop if it were false.
 
 test/audit.py works out a real run's altitudes, moon distances, depths, gaps, pairs, nights up and
 report again, with formulas of its own. test/other_site.py does that for a survey with different
-settings, test/groups.py for one with groups, and slow/decade.py for ten years.
+settings, test/groups.py for one with groups, test/sequences.py for one with sequences, and
+slow/decade.py for ten years.

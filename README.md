@@ -159,6 +159,12 @@ of the group's hours, so its stacks end up as much as 0.6 magnitudes shallower.
   field is exposed in a filter that its group doesn't use, or in which its recorded stack had reached
   the goal. Reading the groups, adding up a stack and turning it into a depth, that the search passes
   over nothing that a group may have, and the groups' rows and columns are only tested.
+- **Sequences.** A sequence's next exposure is of the same field, in the filter whose turn it is, and
+  is picked in the second when the one before ends, in the same darkness and with the dome open. The
+  weights pick again only when the sequence is complete, or the scheduler's checks refuse its next
+  exposure, and nothing is left of it then. Without `exposures_per_filter`, the weights pick every
+  exposure. All that's proved here of exposures holds for those in sequences too. That the checks of
+  time and sky refuse no more than they should, and what each exposure costs, are only tested.
 - **Dates.** A survey that's accepted has no night before 1800 or after 2200. That the seasons between
   are accepted is only tested.
 

@@ -133,9 +133,27 @@ pub fn play(
   }
 
   // The scheduler is given the real sky and weather.
-  claim before Scheduler.choose(_, now, _) {
+  claim before Scheduler.next(_, _, now, _) {
     identical(now.sky, scheduler.survey.site.sky_at(now.sky.time))
       and identical(now.conditions, weather.at(now.sky.time))
+  }
+
+  // Each exposure is the step that the scheduler gave, and is picked at that very second.
+  claim before Coverage.record(_, exposure) {
+    last Scheduler.next(_, _, now, _) returned some((_, step))
+      and exposure.field == step.field
+      and exposure.filter == step.filter
+      and exposure.picked_at == now.sky.time
+  }
+
+  // The scheduler is told of a sequence just when its exposure has ended this very second, in this
+  // darkness. So none is forgotten partway, and none goes on after a dawn or a closing.
+  claim before Scheduler.next(_, previous, now, _) {
+    if last Coverage.record(_, exposure) returned _ and exposure.end == now.sky.time {
+      last Scheduler.next returned some((_, step)) and previous == step
+    } else {
+      previous is none
+    }
   }
 
   var sheet = Timesheet(span), entries = List<Entry>()
@@ -143,6 +161,13 @@ pub fn play(
   while sheet.now < span.end {
     invariant every entry in entries { stays_within_limits(scheduler, entry.exposure) }
     invariant sheet.span == span
+    invariant if last Coverage.record(_, exposure) returned _ { exposure.end <= sheet.now }
+    invariant if last Coverage.record(_, exposure) returned _ and exposure.end == sheet.now {
+      last Scheduler.next returned some((_, step)) and just_taken == step
+    } else {
+      just_taken is none
+    }
+
     invariant coverage.groups.sum(group => group.charged_seconds)
       == (old coverage).groups.sum(group => group.charged_seconds)
         + sheet.tally.moving
@@ -205,6 +230,11 @@ pub fn play(
       stopped_at: sheet.now,
       filter: pick.filter,
     }
+
+    // The dome stayed open, so no closed second was passed over.
+    prove every second in now.sky.time..sheet.now { weather.is_open(second) }
+    prove closed_seconds(weather, span.start, sheet.now)
+      == closed_seconds(weather, span.start, now.sky.time)
 
     // The check that the pick passed covers each second up to the exposure's end.
     spec seconds = pick.move_seconds + pick.change_seconds + pick.exposure_seconds

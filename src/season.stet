@@ -136,6 +136,8 @@ pub fn play<E>(
   )
 
   for number, tonight in nights {
+    invariant tally.total()
+      == nights[..number].sum(each => each.dark.sum(span => span.end - span.start))
     invariant pass_on.calls.size == coverage.history.size
     invariant every pass_on(_, entry, _) returned _ { is_among(entry, coverage.history) }
     invariant tally.exposing == coverage.history.sum(visit => visit.end - visit.start)
@@ -151,7 +153,10 @@ pub fn play<E>(
     scheduler = Scheduler { survey, weights: strategy.weights, targets, rising_counts }
     day = weather.next_day(tonight.noon, tonight.date.month)
     coverage.begin_night(number)
-    for span in tonight.dark {
+    for part, span in tonight.dark {
+      invariant tally.total()
+        == nights[..number].sum(each => each.dark.sum(past => past.end - past.start))
+          + tonight.dark[..part].sum(past => past.end - past.start)
       invariant pass_on.calls.size == coverage.history.size
       invariant every pass_on(_, entry, _) returned _ { is_among(entry, coverage.history) }
       invariant tally.exposing == coverage.history.sum(visit => visit.end - visit.start)

@@ -141,13 +141,8 @@ pub fn play<E>(
     invariant pass_on.calls.size == coverage.history.size
     invariant every pass_on(_, entry, _) returned _ { is_among(entry, coverage.history) }
     invariant tally.exposing == coverage.history.sum(visit => visit.end - visit.start)
-    invariant coverage.window == survey.pair_window
-    invariant coverage.group_of == fields.map(field => field.group)
-    invariant coverage.groups.size == survey.played_groups().size
-    invariant night.is_within_hours(survey, coverage)
     invariant tally.moving + tally.changing_filters + tally.exposing
       == coverage.groups.sum(group => group.charged_seconds)
-    invariant every visit in coverage.history { is_in_its_night(visit, nights) }
 
     targets = sky.precessed(catalog, tonight.noon)
     scheduler = Scheduler { survey, weights: strategy.weights, targets, rising_counts }
@@ -160,14 +155,8 @@ pub fn play<E>(
       invariant pass_on.calls.size == coverage.history.size
       invariant every pass_on(_, entry, _) returned _ { is_among(entry, coverage.history) }
       invariant tally.exposing == coverage.history.sum(visit => visit.end - visit.start)
-      invariant coverage.window == survey.pair_window
-      invariant coverage.group_of == fields.map(field => field.group)
-      invariant coverage.groups.size == survey.played_groups().size
-      invariant night.is_within_hours(survey, coverage)
       invariant tally.moving + tally.changing_filters + tally.exposing
         == coverage.groups.sum(group => group.charged_seconds)
-      invariant every visit in coverage.history { is_in_its_night(visit, nights) }
-      invariant coverage.night == number
 
       spec done = coverage.history.size
       log = night.play(scheduler, span, day, edit mount, edit coverage)

@@ -138,62 +138,60 @@ of the group's hours, so its stacks end up as much as 0.6 magnitudes shallower.
 
 **Proved**
 - **Time.** The seconds counted as exposing, moving, changing filters, idle and closed add up to
-  exactly the season's dark seconds, and no second is in two stretches of darkness. The season's
-  exposing seconds are those of its exposures, and each exposure lies in its own night's darkness.
-  Finding dusk and dawn is only tested.
-- **Within a stretch of darkness,** each exposure ends before the next is picked, and the dome is open
-  from the pick to the end. The closed seconds are exactly the weather's. The moving and changing
-  seconds together are those from each pick to its start. An idle wait follows a search that found
-  nothing, and lasts a minute at most. The season's totals of moving, changing, idle and closed
-  seconds are proved as a sum, and each one alone is only tested.
-- **Pairs.** In the whole season, no exposure belongs to two pairs, and each pair is one field, twice
-  in one night, a proper gap apart. The report's completed pairs are exactly those. An exposure's
-  `pairs_with` cell is its own partner's start. That the table gets one row for each exposure, that
-  times and cells are printed properly, and that no pair is missed, are only tested.
-- **Up to date.** Given the nights when a field is up and those when it's exposed, its two counts
-  follow the rule exactly. It's never up to date on more nights than it's up, and leaving out
-  exposures can't raise its count. Finding those nights, and turning the counts into the report's
-  percentages, are only tested.
-- **Groups.** Each group is charged exactly its own fields' exposures, from pick to end, and never more
-  than its `max_hours`. The charges add up to the season's moving, changing and exposing seconds. No
-  field is exposed in a filter that its group doesn't use, or in which its recorded stack had reached
-  the goal. Reading the groups, adding up a stack and turning it into a depth, that the search passes
-  over nothing that a group may have, and the groups' rows and columns are only tested.
-- **Sequences.** A sequence's next exposure is of the same field, in the filter whose turn it is, and
-  is picked in the second when the one before ends, in the same darkness and with the dome open. The
-  weights pick again only when the sequence is complete, or the scheduler's checks refuse its next
-  exposure, and nothing is left of it then. Without `exposures_per_filter`, the weights pick every
-  exposure. All that's proved here of exposures holds for those in sequences too. That the checks of
-  time and sky refuse no more than they should, and what each exposure costs, are only tested.
-- **Dates.** A survey that's accepted has no night before 1800 or after 2200. That the seasons between
-  are accepted is only tested.
+  exactly the season's dark seconds, and no second is counted twice. The exposing seconds are those of
+  the season's exposures, and each exposure lies in its own night's darkness.
+- **From dusk to dawn,** each exposure ends before the next is picked, and the dome is open from the
+  pick to the end. The closed seconds are exactly the weather's. The seconds from each pick to its
+  exposure's start are those counted as moving or changing filters. Each idle wait follows a search
+  that found nothing, and lasts a minute at most.
+- **Pairs.** No exposure belongs to two pairs. Each pair is one field, twice in one night, with a gap
+  that's within `pair_window`. The report's `completed` row counts exactly those pairs. A pair's second
+  exposure has the first one's start as its `pairs_with` cell. That cell is empty for all other
+  exposures, even a pair's first.
+- **Up to date.** Given the nights when a field is up and those when it's exposed, its nights up and
+  up to date are counted correctly. It's never up to date on more nights than it's up, and leaving out
+  exposures can't raise either count.
+- **Groups.** Each group is charged for exactly its own fields' exposures, and never more than its
+  `max_hours`. The charges add up to the season's moving, changing and exposing seconds. No field is
+  exposed in a filter that its group doesn't use, or in which its depth so far has reached the goal.
+- **Sequences.** A sequence stays on its field, with no pause, and takes its filters in the order and
+  the numbers [given above](#sequences), passing over any that's at its goal. It never goes on after a
+  dawn or a closing. Otherwise it ends early only if the scheduler refuses its next exposure, and the
+  rest is never made up. Without `exposures_per_filter`, the weights pick every exposure. The other
+  rules here hold inside sequences too.
+- **Dates.** A survey with a night before 1800 or after 2200 is never accepted.
 
-**Proved on a condition:** at each second from a pick to the end of its exposure, the field is above
-the altitude limit, to within 0.00001 degrees of rounding, and far enough from the moon. The
-scheduler checks this on every pick, against a forecast of the field's lowest altitude and the moon's
-nearest approach, and it's proved that no exposure skips that check, and that it uses the survey's own
-limits and site. The condition is that the sky is never worse than the forecast. That is only tested,
-on generated sites, dates and fields, and so is working out a field's direction from its `ra` and
-`dec`. The tests' seasons also check both limits directly, at every second of every exposure.
+**Proved on a condition:** from each pick to the end of its exposure, the field stays above the
+altitude limit, to within 0.00001 degrees, and far enough from the moon. The scheduler forecasts how
+low the field will get and how near the moon will come. It's proved that every exposure's forecast is
+within the survey's limits, at the survey's site. The condition is that the sky is never worse than
+the forecast. That's only tested, on generated sites, dates and fields, and by checking both limits at
+every second of every exposure in the tests' seasons.
 
 **Checked on every exposure:** it starts later than the one before, even across nights. The proof
 about pairs relies on that, and the program would stop if it were false.
 
-**Only tested**
-- The positions of the sun, moon and stars, against published values.
-- Depths, against cases worked out by hand.
-- That moves and filter changes are paid for in full, and that each night has its month's weather.
-  Whole seasons are compared, exposure by exposure, with a plain version.
-- That the best-scoring field is picked, and that one is found if there is one, against a plain search.
-- What a group is due, and its own `revisit_nights` and average. That `group_share` and a `group`
-  column change nothing in a survey without groups.
-- That the weather has the statistics that were given, and is the same for every strategy.
-- The nights when a field is up, against looking at every second. That they include each night when
-  it's exposed, and are the same for every strategy and weather seed.
-- That the percentiles rank just the fields that are ever up.
-- That fields which are always too low change nothing about the others.
-- That tables are replaced together, through kills, power cuts, disk failures and a second run.
-- The rest of the report and the tables, and the reading of input.
+**Only tested.** The proofs take the input, the sky, the weather and the depths as the program has
+worked them out, so a mistake there could give a wrong answer without breaking a proof.
+- **Input.** Reading both files, including which group each field is in, and accepting every good
+  survey.
+- **The sky.** The positions of the sun, moon and fields, against published values. Dusk and dawn.
+- **The weather.** It has the statistics that were given, month by month, and is the same for every
+  strategy.
+- **Depths** of exposures and of stacks, against cases worked out by hand.
+- **Choices.** The best-scoring field is picked, and one is found if there is one. No exposure that's
+  allowed is refused, so no sequence ends needlessly. No pair is missed.
+- **Costs.** Moves and filter changes are paid for in full, and the season's separate totals of moving,
+  changing, idle and closed seconds are right. Whole seasons are compared, exposure by exposure, with
+  a plain version.
+- **Groups.** What a group is due, its own `revisit_nights`, and its average for `evenness`. In a survey
+  without groups, `group_share` and a `group` column change nothing.
+- **The nights when a field is up or exposed.** It's up on each night when it's exposed, and on the
+  same nights for every strategy and weather seed. The percentiles rank just the fields that are ever
+  up, and fields that are always too low change nothing about the others.
+- **Output.** The rest of the report and the tables, including percentages, printed times, the groups'
+  rows and columns, and that each exposure gets one row. Tables are replaced together, through kills,
+  power cuts, disk failures and a second run.
 
 test/audit.py works out a real run's altitudes, moon distances, depths, gaps, pairs, nights up and
 report again, with formulas of its own. test/other_site.py does that for a survey with different

@@ -1366,3 +1366,91 @@ test "a bad exposures_per_filter is refused by name" with scenarios {
     expect result.stderr.starts_with(`skysim: steady: "groups[1].exposures_per_filter": `)
   })
 }
+
+// Runs the steady survey from 2027-01-06, with its one filter's exposures this long.
+fn run_in_r(
+  groups: Str,
+  strategies: Str,
+  fields: Str,
+  exposure_seconds: Int,
+  options: Str = "--nights 2",
+) -> CommandResult {
+  seconds = "{exposure_seconds}"
+  changes = [("2027-01-01", "2027-01-06"), ("1800", seconds[..])]
+  run_groups(groups, strategies, changes, fields, options)
+}
+
+const three_to_one = `{"name": "wide", "share": 3}, {"name": "deep"}`
+const even_and_shared = `{"name": "shared", "weights": {"evenness": 1, "group_share": 1}}`
+
+test "a spreadsheet's empty rows are skipped in a survey with groups" with scenarios {
+  fields =
+    ",,,\nd1,116,-30,deep\n,,,\n" + `"","","",""` + "\n\nw1,100,-47,wide\nw2,101,-40,wide\n,,,"
+  with_tool(() => {
+    expect run_in_r(three_to_one, even_and_shared, fields, 1740) == printed("""
+      2 nights from 2027-01-06, with 13.7 dark hours and weather seed 1
+      3 fields
+
+                                          shared
+      Share of the dark time
+        exposing                           98.6%
+        moving                              0.3%
+        changing filters                    0.0%
+        idle                                1.1%
+        closed                              0.0%
+
+      Stacked depth, in magnitudes
+        r, median field                    25.13
+        r, 10th percentile                 24.93
+        r, share of exposing              100.0%
+
+      Visits
+        exposures                             28
+        fields never visited                   0
+        nights seen, median field              2
+        nights seen, 10th percentile           2
+        up to date, all fields            100.0%
+        up to date, 10th percentile       100.0%
+
+      Gaps between visits, in nights
+        median                                 1
+        90th percentile                        1
+        longest                                1
+        3 or fewer                        100.0%
+
+      Same-night pairs
+        completed                              0
+        exposures in a pair                 0.0%
+        a field's nights with a pair        0.0%
+
+      Group wide
+        hours charged                       10.2
+        share of charged time              75.0%
+        r, median field                    25.13
+        r, 10th percentile                 25.13
+        up to date, all fields            100.0%
+        up to date, 10th percentile       100.0%
+        pairs completed                        0
+        last night exposed            2027-01-07
+
+      Group deep
+        hours charged                        3.4
+        share of charged time              25.0%
+        r, median field                    24.93
+        r, 10th percentile                 24.93
+        up to date, all fields            100.0%
+        up to date, 10th percentile       100.0%
+        pairs completed                        0
+        last night exposed            2027-01-07
+
+      """)
+  })
+}
+
+test "a field whose group is blank is refused by its own name, after an empty row" with scenarios {
+  fields = "d1,116,-30,deep\n,,,\nw1,100,-47,wide\norphan,101,-40,"
+  with_tool(() => {
+    expect run_in_r(three_to_one, even_and_shared, fields, 1740)
+      == refusal("listed: field orphan has a blank group")
+  })
+}

@@ -200,3 +200,44 @@ test "a damaged table of fields is refused, or each field has its own row's grou
     }
   }
 }
+
+type CatalogRow = field(is_deep: Bool) | field_with_no_group | empty | quoted_empty | blank_line
+
+test "groups change neither which rows are fields, nor which field a mistake is blamed on" (
+  drawn: List<CatalogRow>,
+  group_column: u8,
+  has_crlf: Bool,
+) {
+  column = Int(group_column) % 4
+  var header: List<Text> = ["name", "ra", "dec"]
+  header.insert(column, "group")
+  var lines: List<Text> = [header.join(",")]
+  var expected = List<Field>(), blamed: Text? = none
+  for at, row in drawn + [CatalogRow.field(false), CatalogRow.field(true)] {
+    var cells: List<Text> = ["f{at}", "1", "2"]
+    match row {
+      :field(is_deep) => {
+        cells.insert(column, if is_deep { "deep" } else { "wide" })
+        expected.push(Field { name: "f{at}", ra: 1.0, dec: 2.0, group: Int(is_deep) })
+      }
+      :field_with_no_group => {
+        cells.insert(column, "")
+        expected.push(Field { name: "f{at}", ra: 1.0, dec: 2.0 })
+        if blamed is none { blamed = "f{at}" }
+      }
+      :empty => cells = ["", "", "", ""]
+      :quoted_empty => cells = [`""`, `""`, `""`, `""`]
+      :blank_line => cells = []
+    }
+
+    lines.push(cells.join(","))
+  }
+
+  text = lines.join(if has_crlf { "\r\n" } else { "\n" })
+  expect read_fields(text) == expected.map(field => Field { ..field, group: 0 })
+  if blamed is some(name) {
+    expect problem_in_fields(text, wide_and_deep()) == "field {name} has a blank group"
+  } else {
+    expect read_fields(text, wide_and_deep()) == expected
+  }
+}

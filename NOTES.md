@@ -82,6 +82,8 @@ and 10. Those rules win. Are these the right ways to keep them?
 - An unknown name in the survey is an error, but extra columns in the fields are ignored. A second
   `name`, `ra` or `dec` column is an error, and so is a second `group` if the survey has groups.
   Spaces around a field's group are ignored, but capitals aren't.
+- A blank line in the fields is skipped, with or without groups, and so is a row with an empty cell
+  in every column, such as `,,,`.
 - `--out` refuses to replace an input. It replaces tables of the same names only when all the new
   ones are written, so it needs room for both. A failure or a kill during that last moment can leave
   some missing, `time.csv` among them, but never old beside new. A second run waits for the folder.

@@ -158,6 +158,7 @@ pub fn read_fields(text: Str, groups: [Group] = []) -> List<Field> {
   fields
 }
 
+// Returns each field's cell, so it skips a spreadsheet's empty rows, as `decode_fields` does.
 fn group_cells(text: Str) -> List<Text> {
   rows = csv.rows(text, ',') catch _ { panic("the fields have been read from this text") }
   headings = rows[0].map(heading => Text(heading.trim()))
@@ -166,10 +167,12 @@ fn group_cells(text: Str) -> List<Text> {
     fail BadInput { message: "two columns are named group" }
   }
 
-  rows[1..].map(row => Text(row[column].trim()))
+  rows[1..].filter(row => row.any(cell => not cell.is_empty())).map(row => Text(row[column].trim()))
 }
 
 fn assign_groups(edit fields: [Field], names: [Text], groups: [Group]) {
+  require names.size == fields.size
+
   for at, edit field in fields {
     name = names[at]
     if name.is_empty() {

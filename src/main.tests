@@ -1454,3 +1454,88 @@ test "a field whose group is blank is refused by its own name, after an empty ro
       == refusal("listed: field orphan has a blank group")
   })
 }
+
+// Runs a survey without groups, whose strategies are named `deep` and `cadence`.
+fn run_into(folder: Str) -> CommandResult {
+  strategies = `{"name": "deep", "weights": {"evenness": 1}}, `
+    + `{"name": "cadence", "weights": {"revisit": 1}}`
+  run_in_r("", strategies, "a,100,-40,\nb,106,-54,", 1880, "--nights 2 --out {folder}")
+}
+
+fn refusal_to_replace(path: Str) -> CommandResult {
+  refusal("{path}: --out would replace this file, which doesn't begin like the table of that name")
+}
+
+const catalog = "name,ra,dec\nCDFS,53.13,-28.1\nCOSMOS,150.1,2.18\n"
+
+test "--out refuses to replace a catalog that has a table's name" with scenarios {
+  with_tool(() => {
+    write_file("deep-fields.csv", catalog)
+    expect run_into(".") == refusal_to_replace("./deep-fields.csv")
+    expect read_file("deep-fields.csv") == catalog and read_file("time.csv") is none
+  })
+}
+
+test "--out replaces old tables and empty files, and leaves other names alone" with scenarios {
+  with_tool(() => {
+    write_file(
+      "run/time.csv",
+      """
+        strategy,dark,exposing,moving,changing_filters,idle,closed,charged_all
+        deep,3600,0,0,0,3600,0,0
+
+        """,
+    )
+    write_file(
+      "run/deep-fields.csv",
+      "field,group,ra,dec,exposures,nights,median_gap,longest_gap,"
+        + "pairs,nights_up,nights_up_to_date,depth_g\nx,all,10,-20,0,0,,,0,0,0,\n",
+    )
+    write_file("run/deep-exposures.csv", tables.exposures_header)
+    write_file("run/cadence-fields.csv", "")
+    write_file("run/wide-fields.csv", catalog)
+    expect run_into("run") == printed("""
+      2 nights from 2027-01-06, with 13.7 dark hours and weather seed 1
+      2 fields
+
+                                        deep  cadence
+      Share of the dark time
+        exposing                       98.9%    98.9%
+        moving                          0.3%     0.3%
+        changing filters                0.0%     0.0%
+        idle                            0.8%     0.8%
+        closed                          0.0%     0.0%
+
+      Stacked depth, in magnitudes
+        r, median field                25.22    24.11
+        r, 10th percentile             25.22    24.11
+        r, share of exposing          100.0%   100.0%
+
+      Visits
+        exposures                         26       26
+        fields never visited               0        0
+        nights seen, median field          2        2
+        nights seen, 10th percentile       2        2
+        up to date, all fields        100.0%   100.0%
+        up to date, 10th percentile   100.0%   100.0%
+
+      Gaps between visits, in nights
+        median                             1        1
+        90th percentile                    1        1
+        longest                            1        1
+        3 or fewer                    100.0%   100.0%
+
+      Same-night pairs
+        completed                          2       10
+        exposures in a pair            15.4%    76.9%
+        a field's nights with a pair   50.0%    50.0%
+
+      """)
+
+    expect read_file("run/wide-fields.csv") == catalog
+    expect run_into("fresh").exit_code == 0
+    for name in ["time", "deep-fields", "deep-exposures", "cadence-fields", "cadence-exposures"] {
+      expect read_file("run/{name}.csv") == read_file("fresh/{name}.csv")
+    }
+  })
+}

@@ -1,8 +1,9 @@
 // These tests run the real main on a simulated machine.
 import csv
+import sim
 import time
 import server/scenarios {
-  CommandResult, read_file, remove_file, run_command, start_command, write_file,
+  CommandResult, main_host, read_file, remove_file, run_command, start_command, write_file,
 }
 
 const example: Str = embed "../example/survey.json"
@@ -1536,6 +1537,71 @@ test "--out replaces old tables and empty files, and leaves other names alone" w
     expect run_into("fresh").exit_code == 0
     for name in ["time", "deep-fields", "deep-exposures", "cadence-fields", "cadence-exposures"] {
       expect read_file("run/{name}.csv") == read_file("fresh/{name}.csv")
+    }
+  })
+}
+
+table Beginning  | text: Str                       | kind: Str {
+  time           | "strategy,dark,exposing,"       | "time"
+  exposures      | "night,start,field,filter,"     | "exposures"
+  fields         | "field,ra,dec,exposures,"       | "fields"
+  grouped_fields | "field,group,ra,dec,exposures," | "fields"
+}
+
+fn all_files() -> Map<Text, List<u8>> { main_host().edit_disk(disk => copy disk.files) }
+
+test "--out replaces a file just if it begins like its table, and otherwise changes nothing"
+    with scenarios {
+  name = each("time", "deep-exposures", "deep-fields", "cadence-exposures", "cadence-fields")
+  beginning = each(Beginning.all)
+  text = beginning.text
+  (contents, is_intact) = each(
+    (concat([text]), true),
+    (concat([text, [u8(0xff), 0]]), true),
+    (concat([text[..text.size - 1]]), false),
+    (concat([text[..text.size - 1], "_2,more\n"]), false),
+    (concat(["\n", text]), false),
+    (concat([text.upper_ascii()]), false),
+    (concat(["\n"]), false),
+  )
+
+  with_tool(() => {
+    expect run_into("run").exit_code == 0
+    first_run = all_files()
+    write_file("run/{name}.csv", contents)
+    write_file("run/.time.csv.draft", "left by a run that was killed")
+    before = all_files()
+
+    result = run_into("run")
+    if is_intact and name.ends_with(beginning.kind) {
+      expect result.exit_code == 0 and all_files() == first_run
+    } else {
+      expect result == refusal_to_replace("run/{name}.csv") and all_files() == before
+    }
+  })
+}
+
+test "--out doesn't replace a catalog that's saved while the season is played" with scenarios {
+  set_time_limit(120s)
+  operation = each(1..=150)
+  with_tool(() => {
+    (result, was_in_time) = sim.pause_at_file_operation(
+      operation,
+      1m,
+      () => run_into("run"),
+      _ => {
+        // The seconds are the last draft to be written, and the last table to be put in place.
+        is_played = (read_file("run/.time.csv.draft") else read_file("run/time.csv") else "") != ""
+        write_file("run/deep-fields.csv", catalog)
+        not is_played
+      },
+    )
+
+    if operation == 150 { expect was_in_time != true }  // So no operation was left out.
+    if was_in_time == true {
+      expect result == refusal_to_replace("run/deep-fields.csv")
+      expect all_files().keys().filter(path => path.contains("run/")) == ["run/deep-fields.csv"]
+      expect read_file("run/deep-fields.csv") == catalog
     }
   })
 }

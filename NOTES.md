@@ -32,6 +32,8 @@ and 10. Those rules win. Are these the right ways to keep them?
     closing of the dome.
 13. A survey in which no group has `exposures_per_filter` has no sequences: the weights pick each of
     its exposures.
+14. `--out` never replaces or removes a nonempty file that doesn't begin like the table of that name,
+    apart from its own hidden drafts.
 
 ## Other rules
 - A night is the darkness between one local mean noon and the next, and has the first noon's date.
@@ -87,5 +89,10 @@ and 10. Those rules win. Are these the right ways to keep them?
 - `--out` refuses to replace an input. It replaces tables of the same names only when all the new
   ones are written, so it needs room for both. A failure or a kill during that last moment can leave
   some missing, `time.csv` among them, but never old beside new. A second run waits for the folder.
+- `--out` looks again at what it would replace once the season is played, and refuses then if the user
+  has saved a file there meanwhile. It can't see one that's saved during that last moment.
+- A table's beginning is compared byte for byte, so one that was saved again with a byte-order mark or
+  quotes is refused. A link, a pipe, a folder or an unreadable file in a table's place is left alone,
+  and the exit code is 3.
 - `--out` leaves the tables of strategies that the survey no longer has, since it can't tell them
   from the user's own files. `time.csv` lists the latest run's strategies.

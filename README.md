@@ -38,6 +38,17 @@ up and up to date to `STRATEGY-fields.csv`, and every exposure to `STRATEGY-expo
 fails or is stopped never leaves its tables mixed with those that it was replacing. The exit code is 2
 for bad input, and 3 if output couldn't be written.
 
+An ordinary file in a table's place is replaced only if it's empty, or begins as that table does:
+
+| Table | Begins with |
+|-|-|
+| `time.csv` | `strategy,dark,exposing,` |
+| `STRATEGY-exposures.csv` | `night,start,field,filter,` |
+| `STRATEGY-fields.csv` | `field,ra,dec,exposures,` or `field,group,ra,dec,exposures,` |
+
+Otherwise the run is refused before it's played. It names the file, exits with 2, prints no report and
+changes nothing in the folder.
+
 ## The input
 
 The fields are a CSV file with the columns `name`, `ra` and `dec`, in J2000 degrees. The survey is
@@ -191,7 +202,7 @@ worked them out, so a mistake there could give a wrong answer without breaking a
   up, and fields that are always too low change nothing about the others.
 - **Output.** The rest of the report and the tables, including percentages, printed times, the groups'
   rows and columns, and that each exposure gets one row. Tables are replaced together, through kills,
-  power cuts, disk failures and a second run.
+  power cuts, disk failures and a second run. A file that doesn't begin like its table is left alone.
 
 test/audit.py works out a real run's altitudes, moon distances, depths, gaps, pairs, nights up and
 report again, with formulas of its own. test/other_site.py does that for a survey with different

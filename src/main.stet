@@ -5,7 +5,7 @@ import cli
 import cores
 import io
 import system
-import ./drafts { draft_of }
+import ./drafts { ForeignFile, Output, draft_of }
 import ./report
 import ./season { Night, Outcome }
 import ./survey { BadInput, Field, Nights, Strategy, Survey }
@@ -41,17 +41,19 @@ fn exposures_file(strategy: Strategy) -> Text { "{strategy.name}-exposures.csv" 
 fn fields_file(strategy: Strategy) -> Text { "{strategy.name}-fields.csv" }
 
 // The seconds come first, so their table is there only if all the others are.
-fn table_files(plan: Survey) -> List<Text> {
-  var names: List<Text> = [time_file]
+fn table_files(plan: Survey) -> List<Output> {
+  var outputs: List<Output> = [Output { name: time_file, beginnings: tables.time_beginnings }]
   for strategy in plan.strategies {
-    names.extend([exposures_file(strategy), fields_file(strategy)])
+    outputs.push(Output { name: exposures_file(strategy), beginnings: tables.exposures_beginnings })
+    outputs.push(Output { name: fields_file(strategy), beginnings: tables.fields_beginnings })
   }
 
-  names
+  outputs
 }
 
 fn refuse_to_overwrite(input: cli.File, folder: Path, plan: Survey) {
-  for name in table_files(plan) {
+  for output in table_files(plan) {
+    name = output.name
     if io.is_same_file(input.path(), "{folder}/{name}")
         or io.is_same_file(input.path(), "{folder}/{draft_of(name)}") {
       fail Failure.bad_input("{input.text()}: --out would overwrite this input")
@@ -100,8 +102,15 @@ fn run(options: Options) {
       drafts.replace_together(out.path(), table_files(plan), folder => {
         play_into_drafts(folder, plan, fields, nights, visible)
       })
-    } catch io.Error(e) {
-      fail Failure.write_failed(e.unquoted())
+    } catch e {
+      fail match e {
+        Failure(refusal) => refusal
+        ForeignFile(file) => Failure.bad_input(
+          "{file.path}: --out would replace this file, "
+            + "which doesn't begin like the table of that name"
+        )
+        io.Error(error) => Failure.write_failed(error.unquoted())
+      }
     }
   } else {
     cores.map(

@@ -10,6 +10,14 @@ import ./timesheet { Activity }
 import ./upkeep
 import ./visibility { Visibility }
 
+// How each kind of table begins, whatever the survey. `--out` knows an old table by this.
+pub const time_beginnings: List<Text> = ["strategy,dark,exposing,"]
+pub const exposures_beginnings: List<Text> = ["night,start,field,filter,"]
+
+pub const fields_beginnings: List<Text> = [
+  "field,ra,dec,exposures,", "field,group,ra,dec,exposures,",
+]
+
 pub const exposures_header = "night,start,field,filter,overhead_seconds,exposure_seconds,altitude,"
   + "moon_distance,cloud_loss,zenith_seeing,depth,pairs_with\n"
 

@@ -43,5 +43,15 @@ expect_exit 3 sh -c 'trap "" XFSZ; ulimit -f 100; "$@"' sh \
   "$PROGRAM" "$example/survey.json" "$example/fields.csv" --nights 20 --out tables
 ls -lA tables | diff before -
 
+# A link or a pipe in a table's place isn't read, and stays as it is.
+mkdir linked piped
+echo mine > linked/notes
+ln -s notes linked/time.csv
+mkfifo piped/time.csv
+for folder in linked piped; do
+  expect_exit 3 "$PROGRAM" "$example/survey.json" "$example/fields.csv" --nights 1 --out $folder
+done
+[ "$(cat linked/time.csv)" = mine ] && [ -L linked/time.csv ] && [ -p piped/time.csv ] || { echo "one was replaced"; exit 1; }
+
 expect_exit 0 "$PROGRAM" --help
 expect_text out usage

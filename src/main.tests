@@ -1605,3 +1605,56 @@ test "--out doesn't replace a catalog that's saved while the season is played" w
     }
   })
 }
+
+test "an exposure that fits the hours exactly is taken" with scenarios {
+  plain = `{"name": "plain", "weights": {}}`
+  with_tool(() => {
+    expect run_in_r(`{"name": "all", "max_hours": 1}`, plain, "a,72,-21,all", 54) == printed("""
+      2 nights from 2027-01-06, with 13.7 dark hours and weather seed 1
+      1 field
+
+                                           plain
+      Share of the dark time
+        exposing                            6.7%
+        moving                              0.6%
+        changing filters                    0.0%
+        idle                               92.7%
+        closed                              0.0%
+
+      Stacked depth, in magnitudes
+        r, median field                    26.20
+        r, 10th percentile                 26.20
+        r, share of exposing              100.0%
+
+      Visits
+        exposures                             61
+        fields never visited                   0
+        nights seen, median field              1
+        nights seen, 10th percentile           1
+        up to date, all fields            100.0%
+        up to date, 10th percentile       100.0%
+
+      Gaps between visits, in nights
+        median                                 -
+        90th percentile                        -
+        longest                                -
+        3 or fewer                             -
+
+      Same-night pairs
+        completed                             21
+        exposures in a pair                68.9%
+        a field's nights with a pair      100.0%
+
+      Group all
+        hours charged                        1.0
+        share of charged time             100.0%
+        r, median field                    26.20
+        r, 10th percentile                 26.20
+        up to date, all fields            100.0%
+        up to date, 10th percentile       100.0%
+        pairs completed                       21
+        last night exposed            2027-01-06
+
+      """)
+  })
+}

@@ -223,6 +223,38 @@ fn draw_weight(edit rng: random.Rng) -> F64 {
   if rng.chance(0.3) { 0.0 } else { 3.0 * rng.float() }
 }
 
+test "a group's last seconds buy just what fits in them, at any speed of slew" (
+  seed: Int,
+  is_on_a_field: Bool,
+) {
+  var rng = random.new(seed), survey = small_survey()
+  survey.groups = [Group { name: "a", max_hours: 1 }]
+  survey.telescope.slew_degrees_per_second = F64(10).pow(4.0 * rng.float() - 1.0)
+  survey.telescope.min_altitude = 0.0
+  targets = scattered_fields(12).map(field => Direction.of_degrees(field.ra, field.dec))
+  scheduler = Scheduler { survey, weights: fixtures.balanced, targets, rising_counts: [12] }
+  pointing = if is_on_a_field { targets[rng.below(12)] } else { on_equator(360.0 * rng.float()) }
+  now = Situation { ..midnight(), pointing, filter: rng.below(2) }
+  for field in 0..12 {
+    for filter in 0..2 {
+      cost = scheduler.priced(field, filter, now).seconds()
+      for left in cost - 1..=cost {
+        var coverage = Coverage(List.filled(12, 0), 1, 2, survey.pair_window)
+        _ = coverage.record(Exposure {
+          field,
+          filter,
+          picked_at: left,
+          start: 3300,
+          end: 3600,
+          effective_seconds: 1.0,
+        })
+
+        expect scheduler.choose(now, coverage) == plain_choice(scheduler, now, coverage)
+      }
+    }
+  }
+}
+
 test "skipping hopeless candidates never changes the choice" (seed: Int) {
   var rng = random.new(seed), survey = small_survey()
   survey.site.latitude = 160.0 * rng.float() - 80.0

@@ -48,3 +48,15 @@ rows, seconds = play(survey_with(509, 1096), [(at * 137 % 360, -(at % 61)) for a
 assert (rows["exposures"], rows["fields never visited"], rows["idle"]) == ("6", "398", "100.0%"), rows
 assert (rows["hours charged"], rows["last night exposed"]) == ("0.9", "2027-01-06"), rows
 assert seconds < allowed, f"it took {seconds:.1f} seconds, and was allowed {allowed:.1f}"
+
+# The first exposure parks the telescope in the north, 70 degrees or more from every other field. The
+# sweep leaves the group anything from too little for a second exposure to enough for the slew too.
+fields = [(60, 20)] + [(at * 137 % 360, -50 - at % 2) for at in range(2000)]
+allowed, counts = time_allowed(len(fields), 100), set()
+for exposure_seconds in range(1750, 1785):
+    survey = survey_with(exposure_seconds, 100)
+    survey["telescope"].update(slew_degrees_per_second=1.5, filter_change_seconds=120)
+    rows, seconds = play(survey, fields)
+    counts.add(rows["exposures"])
+    assert seconds < allowed, f"with exposures of {exposure_seconds} it took {seconds:.1f} seconds"
+assert counts == {"1", "2"}

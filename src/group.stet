@@ -39,6 +39,15 @@ pub fn Group.can_afford(self, seconds: Int) -> Bool {
   if @max_hours is some(limit) { seconds.ceil_div(3600) <= limit } else { true }
 }
 
+// Returns how many of the `wanted` seconds the group may be charged, on top of those it has been.
+pub fn Group.affordable_seconds(self, charged: Int, wanted: Int) -> Int {
+  if @max_hours is some(limit) and not @can_afford(charged + wanted) {
+    3600 * limit - charged
+  } else {
+    wanted
+  }
+}
+
 pub type Groups = List<Group> where not it.is_empty(), "must list one or more"
 
 // A survey that lists no groups is played as if all its fields were in one, with no terms.

@@ -70,10 +70,11 @@ data FilterOutlook {
   exposure_seconds: F64,
   share_score: F64,  // The terms of `filter_share` and `group_share`, already weighted.
   change_seconds: F64,
+  reach_cosine: F64,  // There's no time to slew to a field whose cosine from the pointing is less.
 }
 
 // The part that a group's fields share. `filters` leaves out those that it doesn't use or surely
-// can't afford.
+// has no time for, by its hours or the deadline.
 data GroupOutlook { filters: List<FilterOutlook>, revisit_nights: F64 }
 
 // The part that depends only on the field.
@@ -189,7 +190,9 @@ pub fn Scheduler.choose(self, now: Situation, coverage: Coverage) -> Pick? {
   }
 
   groups = @outlooks(now, coverage)
-  too_low = @survey.telescope.min_altitude.to_radians().sin() - 1e-9
+  if not @takeable_groups(groups, now, coverage).has(true) { return none }
+
+  too_low = @too_low()
   var best: Pick? = none, best_score = -F64.infinity()
   for field, target in @targets {
     height = target.dot(now.sky.zenith)
@@ -233,6 +236,50 @@ pub fn Scheduler.choose(self, now: Situation, coverage: Coverage) -> Pick? {
 
   best
 }
+
+// Returns, for each group, whether the telescope may now take one of its fields in some filter.
+//
+// On an empty night this is asked every minute, so a field that can't be taken has to be cheap.
+fn Scheduler.takeable_groups(
+  self,
+  groups: [GroupOutlook],
+  now: Situation,
+  coverage: Coverage,
+) -> List<Bool> {
+  too_low = @too_low()
+  var is_takeable = List.filled(groups.size, false)
+  var unsettled = groups.count(group => not group.filters.is_empty())
+  for field, target in @targets {
+    if unsettled == 0 { break }
+    if target.dot(now.sky.zenith) < too_low { continue }
+
+    number = coverage.group_of[field]
+    if is_takeable[number] { continue }
+
+    // As in `choose`, merging these two loops would put the trigonometry before the cheap tests.
+    filters = groups[number].filters
+    nearness = target.dot(now.pointing)
+    has_hope = filters.any(outlook => {
+      nearness >= outlook.reach_cosine
+        and coverage.fields[field].effective_seconds[outlook.filter] <= outlook.ample_depth
+    })
+
+    if has_hope and filters.any(outlook => @may_take(field, outlook.filter, now, coverage)) {
+      is_takeable[number] = true
+      unsettled -= 1
+    }
+  }
+
+  is_takeable
+}
+
+fn Scheduler.may_take(self, field: Size, filter: Size, now: Situation, coverage: Coverage) -> Bool {
+  pick = @priced(field, filter, now)
+  @allows(pick, now) and @is_within_terms(pick, coverage)
+}
+
+// A field is surely too low if the sine of its altitude is less than this.
+fn Scheduler.too_low(self) -> F64 { @survey.telescope.min_altitude.to_radians().sin() - 1e-9 }
 
 // Returns a candidate's pick and its real score, or none if the telescope may not take it.
 fn Scheduler.assess(
@@ -299,13 +346,14 @@ fn Scheduler.outlooks(self, now: Situation, coverage: Coverage) -> List<GroupOut
   List.filled_by(coverage.groups.size, number => {
     group = @survey.played_groups()[number]
     record = coverage.groups[number]
+    seconds_left = group.affordable_seconds(record.charged_seconds, now.deadline - now.sky.time)
     var filters = List<FilterOutlook>()
     for at, filter in @survey.filters {
       if not group.uses_filter(filter.name) { continue }
 
       change_seconds = @survey.telescope.change_seconds(now.filter, at)
       least_seconds = @survey.telescope.settle_seconds + change_seconds + filter.exposure_seconds
-      if not group.can_afford(record.charged_seconds + least_seconds) { continue }
+      if least_seconds > seconds_left { continue }
       filters.push(FilterOutlook {
         filter: at,
         ceiling: ceilings[at],
@@ -316,6 +364,7 @@ fn Scheduler.outlooks(self, now: Situation, coverage: Coverage) -> List<GroupOut
         share_score: @weights.filter_share * @hours_behind(at, coverage)
           + @weights.group_share * behind[number],
         change_seconds: F64(change_seconds),
+        reach_cosine: @survey.telescope.reach_cosine(seconds_left - least_seconds),
       })
     }
 

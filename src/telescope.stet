@@ -135,6 +135,12 @@ pub fn Telescope.least_move_seconds(self, from: Direction, to: Direction) -> F64
   F64(@settle_seconds) + max(chord.to_degrees() - 1e-4, 0.0) / @slew_degrees_per_second
 }
 
+// Returns a little less than the cosine of the longest slew that takes at most `seconds`.
+pub fn Telescope.reach_cosine(self, seconds: Int) -> F64 {
+  degrees = F64(seconds) * @slew_degrees_per_second + 1e-4
+  if degrees >= 180.0 { -F64.infinity() } else { degrees.to_radians().cos() - 1e-9 }
+}
+
 pub fn Telescope.change_seconds(self, from_filter: Size, to_filter: Size) -> Seconds {
   if from_filter == to_filter { 0 } else { @filter_change_seconds }
 }

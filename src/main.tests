@@ -1041,7 +1041,7 @@ fn run_sequences(
   strategies: Str,
   fields: Str,
   exposures: [Int],
-  shares: [Int] = [1, 1, 1],
+  shares: [F64] = [1.0, 1.0, 1.0],
   change_seconds: Int = 120,
   nights: Int = 2,
 ) -> CommandResult {
@@ -1148,7 +1148,7 @@ test "a sequence follows the survey's order of filters, and not the group's" wit
   banded = `{"name": "banded", "weights": {"filter_share": 1, "revisit": 1}}`
   fields = "d1,107,-46,deep\nd2,96,-41,deep"
   with_tool(() => {
-    expect run_sequences(groups, banded, fields, [1500, 1800, 2400], [1, 4, 2]) == printed("""
+    expect run_sequences(groups, banded, fields, [1500, 1800, 2400], [1.0, 4.0, 2.0]) == printed("""
       2 nights from 2027-01-06, with 13.7 dark hours and weather seed 1
       2 fields
 
@@ -1654,6 +1654,178 @@ test "an exposure that fits the hours exactly is taken" with scenarios {
         up to date, 10th percentile       100.0%
         pairs completed                       21
         last night exposed            2027-01-06
+
+      """)
+  })
+}
+
+test "a group that has spent its hours doesn't distort the others' shares" with scenarios {
+  groups = `{"name": "big", "share": 9}, {"name": "small", "share": 1}, `
+    + `{"name": "spent", "share": 10, "max_hours": 1}`
+  strategy = `{"name": "shared", "weights": {"group_share": 1}}`
+  fields = "b1,111,-30,big\ns1,107,-44,small\nx1,107,-50,spent"
+  with_tool(() => {
+    expect run_in_r(groups, strategy, fields, 1260, "--nights 4") == printed("""
+      4 nights from 2027-01-06, with 27.5 dark hours and weather seed 1
+      3 fields
+
+                                          shared
+      Share of the dark time
+        exposing                           96.6%
+        moving                              0.4%
+        changing filters                    0.0%
+        idle                                3.0%
+        closed                              0.0%
+
+      Stacked depth, in magnitudes
+        r, median field                    24.99
+        r, 10th percentile                 24.13
+        r, share of exposing              100.0%
+
+      Visits
+        exposures                             76
+        fields never visited                   0
+        nights seen, median field              4
+        nights seen, 10th percentile           1
+        up to date, all fields             91.7%
+        up to date, 10th percentile        75.0%
+
+      Gaps between visits, in nights
+        median                                 1
+        90th percentile                        1
+        longest                                1
+        3 or fewer                        100.0%
+
+      Same-night pairs
+        completed                             32
+        exposures in a pair                84.2%
+        a field's nights with a pair       55.6%
+
+      Group big
+        hours charged                       23.2
+        share of charged time              86.8%
+        r, median field                    26.16
+        r, 10th percentile                 26.16
+        up to date, all fields            100.0%
+        up to date, 10th percentile       100.0%
+        pairs completed                       31
+        last night exposed            2027-01-09
+
+      Group small
+        hours charged                        2.8
+        share of charged time              10.5%
+        r, median field                    24.99
+        r, 10th percentile                 24.99
+        up to date, all fields            100.0%
+        up to date, 10th percentile       100.0%
+        pairs completed                        0
+        last night exposed            2027-01-09
+
+      Group spent
+        hours charged                        0.7
+        share of charged time               2.6%
+        r, median field                    24.13
+        r, 10th percentile                 24.13
+        up to date, all fields             75.0%
+        up to date, 10th percentile        75.0%
+        pairs completed                        1
+        last night exposed            2027-01-06
+
+      """)
+  })
+}
+
+test "a group that has set takes its share with it, and those of its own filters" with scenarios {
+  groups = `{"name": "big", "filters": ["g", "r"], "share": 4}, `
+    + `{"name": "small", "filters": ["g", "r"]}, {"name": "early", "filters": ["i"], "share": 5}`
+  strategy = `{"name": "shared", "weights": `
+    + `{"group_share": 10, "filter_share": 1, "move": 1, "filter_change": 0.01}}`
+  fields = "b1,112,-41,big\ns1,114,-37,small\ne1,3,-35,early"
+  with_tool(() => {
+    result = run_sequences(
+      groups,
+      strategy,
+      fields,
+      [1240, 1240, 1240],
+      [4.3, 1.0, 5.0],
+      change_seconds: 180,
+      nights: 3,
+    )
+    expect result == printed("""
+      3 nights from 2027-01-06, with 20.6 dark hours and weather seed 1
+      3 fields
+
+                                          shared
+      Share of the dark time
+        exposing                           90.2%
+        moving                              0.4%
+        changing filters                    5.1%
+        idle                                4.3%
+        closed                              0.0%
+
+      Stacked depth, in magnitudes
+        g, median field                    25.06
+        g, 10th percentile                 25.06
+        g, share of exposing               70.4%
+        r, median field                    24.66
+        r, 10th percentile                 24.66
+        r, share of exposing               16.7%
+        i, median field                    23.94
+        i, 10th percentile                 23.94
+        i, share of exposing               13.0%
+
+      Visits
+        exposures                             54
+        fields never visited                   0
+        nights seen, median field              3
+        nights seen, 10th percentile           3
+        up to date, all fields            100.0%
+        up to date, 10th percentile       100.0%
+
+      Gaps between visits, in nights
+        median                                 1
+        90th percentile                        1
+        longest                                1
+        3 or fewer                        100.0%
+
+      Same-night pairs
+        completed                             20
+        exposures in a pair                74.1%
+        a field's nights with a pair       55.6%
+
+      Group big
+        hours charged                       13.6
+        share of charged time              68.9%
+        g, median field                    26.21
+        g, 10th percentile                 26.21
+        r, median field                    24.66
+        r, 10th percentile                 24.66
+        up to date, all fields            100.0%
+        up to date, 10th percentile       100.0%
+        pairs completed                       18
+        last night exposed            2027-01-08
+
+      Group small
+        hours charged                        3.6
+        share of charged time              18.1%
+        g, median field                    25.06
+        g, 10th percentile                 25.06
+        r, median field                    24.77
+        r, 10th percentile                 24.77
+        up to date, all fields            100.0%
+        up to date, 10th percentile       100.0%
+        pairs completed                        0
+        last night exposed            2027-01-08
+
+      Group early
+        hours charged                        2.6
+        share of charged time              13.0%
+        i, median field                    23.94
+        i, 10th percentile                 23.94
+        up to date, all fields            100.0%
+        up to date, 10th percentile       100.0%
+        pairs completed                        2
+        last night exposed            2027-01-08
 
       """)
   })

@@ -1,6 +1,6 @@
 import random
 import ./coverage { Exposure }
-import ./group { Group }
+import ./group { Group, Share }
 import ./fixtures { draw_groups, scattered_fields, small_survey }
 
 fn on_equator(degrees: F64) -> Direction { Direction.of_degrees(degrees, 0.0) }
@@ -153,12 +153,11 @@ test "the largest max_hours limits nothing" {
   expect pick_in(Group { name: "a", max_hours: Int.max_value() }) == (0, 0)
 }
 
-// Scores every candidate in full, as README.md describes it.
-fn plain_choice(scheduler: Scheduler, now: Situation, coverage: Coverage) -> Pick? {
-  Scheduler { survey, weights, targets, rising_counts } = scheduler
-  var best: Pick? = none, best_score = -F64.infinity()
-  for field, target in targets {
-    record = coverage.fields[field]
+// Lists every exposure that the rules allow, by field and then by filter.
+fn plain_candidates(scheduler: Scheduler, now: Situation, coverage: Coverage) -> List<Pick> {
+  survey = scheduler.survey
+  var allowed = List<Pick>()
+  for field, target in scheduler.targets {
     number = coverage.group_of[field]
     group = if survey.groups is some(groups) { groups[number] } else { Group { name: "any" } }
     for index, filter in survey.filters {
@@ -170,50 +169,75 @@ fn plain_choice(scheduler: Scheduler, now: Situation, coverage: Coverage) -> Pic
       charged = coverage.groups[number].charged_seconds
       if group.max_hours is some(hours) and charged + seconds > 3600 * hours { continue }
 
-      own = record.effective_seconds[index]
+      own = coverage.fields[field].effective_seconds[index]
       if group.filters is some(names) and not names.has(filter.name) { continue }
       stacked = filter.depth + 1.25 * (own / F64(filter.exposure_seconds)).log10()
       if group.depth_goals.get(filter.name) is some(goal) and stacked >= goal { continue }
 
-      var pooled = 0.0
-      for other, its in coverage.fields {
-        if coverage.group_of[other] == number { pooled += its.effective_seconds[index] }
-      }
-
-      average = pooled / F64(rising_counts[number])
-      waited = record.nights.last().map(last => coverage.night - last) else 1_000_000
-      is_due =
-        record.tonight.is_due(now.sky.time) and record.tonight.is_due(now.sky.time + move + change)
-      fair_share = F64(coverage.filters.sum(used => used.exposing_seconds)) * filter.share
-        / survey.filters.sum(other => F64(other.share))
-      all_shares = survey.groups.map(groups => groups.sum(other => F64(other.share))) else 1.0
-      group_due =
-        group.share / all_shares * F64(coverage.groups.sum(other => other.charged_seconds))
-      total = weights.depth * filter.quality(target, now.sky, now.conditions)
-        + weights.evenness * (average - own) / (average + own + F64(filter.exposure_seconds))
-        + weights.revisit * min(
-          F64(waited) / F64(group.revisit_nights else survey.revisit_nights),
-          2.0,
-        )
-        + (if is_due { F64(weights.pair) } else { 0.0 })
-        + weights.filter_share * (fair_share - F64(coverage.filters[index].exposing_seconds))
-          / 3600.0
-        + weights.group_share * (group_due - F64(charged)) / 3600.0
-        - weights.move * F64(move) / 60.0
-        - weights.filter_change * F64(change) / 60.0
-
-      // The two versions round differently, so a tie has some width.
-      if total > best_score + 1e-12 {
-        best_score = total
-        best = Pick {
-          field,
-          filter: index,
-          move_seconds: move,
-          change_seconds: change,
-          exposure_seconds: filter.exposure_seconds,
-        }
-      }
+      allowed.push(Pick {
+        field,
+        filter: index,
+        move_seconds: move,
+        change_seconds: change,
+        exposure_seconds: filter.exposure_seconds,
+      })
     }
+  }
+
+  allowed
+}
+
+// Scores every candidate in full, as README.md describes it.
+fn plain_choice(scheduler: Scheduler, now: Situation, coverage: Coverage) -> Pick? {
+  Scheduler { survey, weights, targets, rising_counts } = scheduler
+  groups: List<Group> = survey.groups else [Group { name: "any" }]
+  candidates = plain_candidates(scheduler, now, coverage)
+  counting = Set.of(candidates.map(pick => coverage.group_of[pick.field])).keys()
+  group_shares = counting.sum(number => F64(groups[number].share))
+  all_charged = F64(counting.sum(number => coverage.groups[number].charged_seconds))
+  var filter_shares = 0.0, all_exposing = 0.0
+  for index, filter in survey.filters {
+    if counting.any(
+      number => groups[number].filters.map(names => names.has(filter.name)) else true
+    ) {
+      filter_shares += filter.share
+      all_exposing += F64(coverage.filters[index].exposing_seconds)
+    }
+  }
+
+  var best: Pick? = none, best_score = -F64.infinity()
+  for pick in candidates {
+    record = coverage.fields[pick.field]
+    number = coverage.group_of[pick.field]
+    group = groups[number]
+    filter = survey.filters[pick.filter]
+    var pooled = 0.0
+    for other, its in coverage.fields {
+      if coverage.group_of[other] == number { pooled += its.effective_seconds[pick.filter] }
+    }
+
+    own = record.effective_seconds[pick.filter]
+    average = pooled / F64(rising_counts[number])
+    waited = record.nights.last().map(last => coverage.night - last) else 1_000_000
+    start = now.sky.time + pick.move_seconds + pick.change_seconds
+    is_due = record.tonight.is_due(now.sky.time) and record.tonight.is_due(start)
+    filter_due = all_exposing * filter.share / filter_shares
+    group_due = group.share / group_shares * all_charged
+    total = weights.depth * filter.quality(targets[pick.field], now.sky, now.conditions)
+      + weights.evenness * (average - own) / (average + own + F64(filter.exposure_seconds))
+      + weights.revisit * min(
+        F64(waited) / F64(group.revisit_nights else survey.revisit_nights),
+        2.0,
+      )
+      + (if is_due { F64(weights.pair) } else { 0.0 })
+      + weights.filter_share * (filter_due - F64(coverage.filters[pick.filter].exposing_seconds))
+        / 3600.0
+      + weights.group_share * (group_due - F64(coverage.groups[number].charged_seconds)) / 3600.0
+      - weights.move * F64(pick.move_seconds) / 60.0
+      - weights.filter_change * F64(pick.change_seconds) / 60.0
+
+    // The two versions round differently, so a tie has some width.
+    if total > best_score + 1e-12 { (best, best_score) = (pick, total) }
   }
 
   best
@@ -255,14 +279,15 @@ test "a group's last seconds buy just what fits in them, at any speed of slew" (
   }
 }
 
-test "skipping hopeless candidates never changes the choice" (seed: Int) {
+// Draws a survey, and passes `check` each of 80 situations in turn, taking the pick after each.
+fn for_drawn_situations(seed: Int, field_count: Size, check: fn(Scheduler, Situation, Coverage)) {
   var rng = random.new(seed), survey = small_survey()
   survey.site.latitude = 160.0 * rng.float() - 80.0
   survey.revisit_nights = 1 + rng.below(5)
   survey.filters[1].share = 0.5 + rng.float()
   survey.groups = draw_groups(edit rng)
   group_count = survey.played_groups().size
-  fields = scattered_fields(60, group_count)
+  fields = scattered_fields(field_count, group_count)
   targets = fields.map(field => Direction.of_degrees(field.ra, field.dec))
   weights = Weights {
     depth: draw_weight(edit rng),
@@ -290,8 +315,39 @@ test "skipping hopeless candidates never changes the choice" (seed: Int) {
       deadline: time + 200 + rng.below(2000),
     }
 
-    choice = scheduler.choose(now, coverage)
-    expect choice == plain_choice(scheduler, now, coverage)
-    if choice is some(pick) { coverage.expose(pick.field, time, pick.filter) }
+    check(scheduler, now, coverage)
+    if scheduler.choose(now, coverage) is some(pick) {
+      coverage.expose(pick.field, time, pick.filter)
+    }
   }
+}
+
+// With the fewer fields, a group often has none that's high enough and clear of the moon.
+test "skipping hopeless candidates never changes the choice" (seed: Int) {
+  for field_count in [60, 14] {
+    for_drawn_situations(seed, field_count, (scheduler, now, coverage) => {
+      expect scheduler.choose(now, coverage) == plain_choice(scheduler, now, coverage)
+    })
+  }
+}
+
+test "the share of a group that can't be taken makes no difference to the pick" (seed: Int) {
+  for_drawn_situations(seed, 14, (scheduler, now, coverage) => {
+    takeable = plain_candidates(scheduler, now, coverage).map(pick => coverage.group_of[pick.field])
+    groups = scheduler.survey.groups else return
+
+    // The smallest shares would vanish if they were scaled to suit the largest.
+    unit = if now.sky.time % 2 == 0 { 1.0 } else { 1e-300 }
+    picks = [5e-324, 1.0, 1e308].map(other => {
+      var survey = copy scheduler.survey
+      survey.groups = List.filled_by(groups.size, at => Group {
+        ..groups[at],
+        share: Share(if takeable.has(at) { unit * groups[at].share } else { other }),
+      })
+
+      Scheduler { ..scheduler, survey }.choose(now, coverage)
+    })
+
+    expect picks[0] == picks[1] and picks[1] == picks[2]
+  })
 }

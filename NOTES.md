@@ -34,6 +34,7 @@ and 10. Those rules win. Are these the right ways to keep them?
     its exposures.
 14. `--out` never replaces or removes a nonempty file that doesn't begin like the table of that name,
     apart from its own hidden drafts.
+15. The share of a group that can't be taken makes no difference to that pick.
 
 ## Other rules
 - A night is the darkness between one local mean noon and the next, and has the first noon's date.
@@ -73,8 +74,8 @@ and 10. Those rules win. Are these the right ways to keep them?
   nights, so it falls out of date.
 - A group that's nearly out of hours can still have any exposure that fits, such as one with a shorter
   move or no filter change.
-- Every group's share counts in what's due, even once the group can't be taken. What it's owed isn't
-  passed on to the others.
+- What a group is due is worked out afresh at each pick. So one that can be taken again, as when its
+  fields come back into the night, is due its share of the time that the others had meanwhile.
 - A field that was never exposed in a filter has reached no goal in it, however low the goal is.
 - Percentiles are by nearest rank. Those of depth and of nights seen count a field that was never
   exposed as the worst. A field that's up on no night is left out, but still counts as never visited.

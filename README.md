@@ -78,8 +78,8 @@ sum, unless it's in the middle of a [sequence](#sequences). A weight that's left
 | `evenness` | How shallow the field is in this filter, beside its group's average field, from -1 to 1. The average leaves out fields that are always too low. |
 | `revisit` | The nights since the field was seen, divided by `revisit_nights`, up to 2. A field that's never been seen has 2. |
 | `pair` | 1 if the field is due for a pair's second exposure, both now and when that would start. |
-| `filter_share` | The hours by which the filter is behind its share. |
-| `group_share` | The hours that the field's group is due, less those it's been charged. That can be negative. |
+| `filter_share` | The hours of exposing that the filter is [due](#shares), less those it's had. That can be negative. |
+| `group_share` | The hours that the field's group is [due](#shares), less those it's been charged. That can be negative. |
 | `move` | The minutes of moving, which count against it. |
 | `filter_change` | The minutes of changing filters, which count against it. |
 
@@ -98,7 +98,7 @@ Without `groups`, that column is ignored and `group_share` does nothing.
 | `revisit_nights` | Replaces the survey's in the `revisit` weight and the counts of being up to date. The rows of gaps keep the survey's. |
 | `depth_goals` | Magnitudes by filter, such as `{"r": 26.5}`. Once a field's unrounded stacked depth reaches the goal, it's not taken in that filter again, even for a pair. |
 | `max_hours` | A whole number, for the season. A group is *charged* the moving, filter-changing and exposing seconds of its exposures, and one that would take it past this is never picked. |
-| `share` | Above 0, and 1 by default. A group is *due* its share, as a fraction of all the groups' shares, of all the time charged so far. |
+| `share` | Above 0, and 1 by default. It's the group's relative [share](#shares) of the charged time. |
 | `exposures_per_filter` | A whole number, 1 or more. Its fields are then taken in [sequences](#sequences) of filters. |
 
 A share counts only in a strategy that weights `group_share`, since `evenness` compares a field with
@@ -122,6 +122,20 @@ The report ends with such a section for each group. `at goal` is a percentage of
 that are ever up. A field that may no longer be taken is still up, so a group that has finished falls
 out of date. The survey-wide percentiles of depth leave out fields whose group doesn't use the filter.
 `STRATEGY-fields.csv` gains a `group` column, and `time.csv` each group's seconds as `charged_NAME`.
+
+### Shares
+
+When the weights pick, a group *counts* only if the telescope may take one of its fields at that
+moment, in some filter, by all the other rules. A filter counts if a counting group uses it, even if
+its goals there are reached. Without `groups`, every filter counts.
+
+- A counting group is *due* its share, as a fraction of the counting groups' shares, of the season's
+  time charged so far to those groups.
+- A counting filter is due its share, as a fraction of the counting filters' shares, of the exposing
+  time so far in those filters.
+
+So with shares of 9, 1 and 10, the first two groups go on at 9 to 1 once the third has spent its
+hours, reached its goals or set. The report still gives shares of all the time.
 
 ### Sequences
 
@@ -195,8 +209,9 @@ worked them out, so a mistake there could give a wrong answer without breaking a
 - **Costs.** Moves and filter changes are paid for in full, and the season's separate totals of moving,
   changing, idle and closed seconds are right. Whole seasons are compared, exposure by exposure, with
   a plain version.
-- **Groups.** What a group is due, its own `revisit_nights`, and its average for `evenness`. In a survey
-  without groups, `group_share` and a `group` column change nothing.
+- **Groups.** Which groups and filters count, and what each is due. The share of a group that can't be
+  taken makes no difference to the pick. A group's own `revisit_nights`, and its average for `evenness`.
+  In a survey without groups, `group_share` and a `group` column change nothing.
 - **The nights when a field is up or exposed.** It's up on each night when it's exposed, and on the
   same nights for every strategy and weather seed. The percentiles rank just the fields that are ever
   up, and fields that are always too low change nothing about the others.
@@ -207,4 +222,5 @@ worked them out, so a mistake there could give a wrong answer without breaking a
 test/audit.py works out a real run's altitudes, moon distances, depths, gaps, pairs, nights up and
 report again, with formulas of its own. test/other_site.py does that for a survey with different
 settings, test/groups.py for one with groups, test/sequences.py for one with sequences, and
-slow/decade.py for ten years.
+slow/decade.py for ten years. test/examples.py checks that both examples' output hasn't changed, and
+test/spent.py that nights are quick once a group's hours have run out.

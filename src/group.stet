@@ -53,16 +53,20 @@ pub type Groups = List<Group> where not it.is_empty(), "must list one or more"
 // A survey that lists no groups is played as if all its fields were in one, with no terms.
 pub const undivided: List<Group> = [Group { name: "all" }]
 
-// Returns the hours that each group is due, less those that it's been charged.
-pub fn hours_behind_shares(groups: [Group], charged_seconds: [Int]) -> List<F64> {
+// Returns the hours that each group is due, less those that it's been charged. Those for which
+// `counts` is false are left out, with their shares and their seconds.
+pub fn hours_behind_shares(groups: [Group], charged_seconds: [Int], counts: [Bool]) -> List<F64> {
+  shares = List.filled_by(groups.size, at => if counts[at] { F64(groups[at].share) } else { 0.0 })
+  charges = List.filled_by(groups.size, at => if counts[at] { charged_seconds[at] } else { 0 })
+
   // Huge shares would overflow, and a power of two scales them without rounding.
-  scale = if groups.any(group => group.share > 1e150) { F64(2).powi(-512) } else { 1.0 }
-  all_shares = groups.sum(group => group.share * scale)
-  all_seconds = F64(charged_seconds.sum())
+  scale = if shares.any(share => share > 1e150) { F64(2).powi(-512) } else { 1.0 }
+  all_shares = shares.sum(share => share * scale)
+  all_seconds = F64(charges.sum())
 
   // With whole shares, only the division rounds, so groups that are equally behind are tied.
   List.filled_by(groups.size, at => {
-    behind = groups[at].share * scale * all_seconds - all_shares * F64(charged_seconds[at])
+    behind = shares[at] * scale * all_seconds - all_shares * F64(charges[at])
     behind / (all_shares * 3600.0)
   })
 }

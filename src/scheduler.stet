@@ -68,7 +68,7 @@ data FilterOutlook {
   ample_depth: F64,    // In effective seconds. A field with more is surely at its goal.
   average_depth: F64,  // In the same unit, of the group's fields that rise.
   exposure_seconds: F64,
-  share_score: F64,  // The terms of `filter_share` and `group_share`, already weighted.
+  share_score: F64 = 0.0,  // The terms of `filter_share` and `group_share`, already weighted.
   change_seconds: F64,
   reach_cosine: F64,  // There's no time to slew to a field whose cosine from the pointing is less.
 }
@@ -189,19 +189,22 @@ pub fn Scheduler.choose(self, now: Situation, coverage: Coverage) -> Pick? {
     )
   }
 
-  groups = @outlooks(now, coverage)
-  if not @takeable_groups(groups, now, coverage).has(true) { return none }
+  var groups = @outlooks(now, coverage)
+  is_takeable = @takeable_groups(groups, now, coverage)
+  if not is_takeable.has(true) { return none }
 
+  @score_shares(edit groups, is_takeable, coverage)
   too_low = @too_low()
   var best: Pick? = none, best_score = -F64.infinity()
   for field, target in @targets {
     height = target.dot(now.sky.zenith)
     if height < too_low { continue }
 
-    record = coverage.fields[field]
-    group = groups[coverage.group_of[field]]
-    if group.filters.is_empty() { continue }
+    number = coverage.group_of[field]
+    if not is_takeable[number] { continue }
 
+    record = coverage.fields[field]
+    group = groups[number]
     prospect = FieldOutlook {
       airmass_ratio: depth.least_airmass(target, now.sky.zenith) / depth.airmass(height),
       moon_cosine: target.dot(now.sky.moon),
@@ -341,8 +344,6 @@ fn Scheduler.priced(self, field: Size, filter: Size, now: Situation) -> Pick {
 
 fn Scheduler.outlooks(self, now: Situation, coverage: Coverage) -> List<GroupOutlook> {
   ceilings = @survey.filters.map(filter => filter.quality_ceiling(now.sky, now.conditions))
-  charges = coverage.groups.map(record => record.charged_seconds)
-  behind = hours_behind_shares(@survey.played_groups(), charges)
   List.filled_by(coverage.groups.size, number => {
     group = @survey.played_groups()[number]
     record = coverage.groups[number]
@@ -361,8 +362,6 @@ fn Scheduler.outlooks(self, now: Situation, coverage: Coverage) -> List<GroupOut
           else F64.infinity(),
         average_depth: record.effective_seconds[at] / F64(max(@rising_counts[number], 1)),
         exposure_seconds: F64(filter.exposure_seconds),
-        share_score: @weights.filter_share * @hours_behind(at, coverage)
-          + @weights.group_share * behind[number],
         change_seconds: F64(change_seconds),
         reach_cosine: @survey.telescope.reach_cosine(seconds_left - least_seconds),
       })
@@ -382,9 +381,35 @@ fn GroupOutlook.urgency(self, record: FieldRecord, night: Int) -> F64 {
   min(F64(night - last) / @revisit_nights, max_urgency)
 }
 
-// Returns how far a filter's exposing time is short of its share.
-fn Scheduler.hours_behind(self, filter: Size, coverage: Coverage) -> F64 {
-  share = @survey.filters[filter].share / @survey.filters.sum(each => F64(each.share))
-  due = share * F64(coverage.filters.sum(record => record.exposing_seconds))
-  (due - F64(coverage.filters[filter].exposing_seconds)) / 3600.0
+// Fills in each `share_score`. Only the groups that can be taken now count toward the shares.
+fn Scheduler.score_shares(self, edit groups: [GroupOutlook], counts: [Bool], coverage: Coverage) {
+  charges = coverage.groups.map(record => record.charged_seconds)
+  groups_behind = hours_behind_shares(@survey.played_groups(), charges, counts)
+  filters_behind = @hours_behind_in_filters(counts, coverage)
+  for number, edit group in groups {
+    for edit outlook in group.filters {
+      outlook.share_score = @weights.filter_share * filters_behind[outlook.filter]
+        + @weights.group_share * groups_behind[number]
+    }
+  }
+}
+
+// Returns how far each filter's exposing time is short of its share. A filter counts if a counting
+// group uses it, even if that group can't be taken in it now.
+fn Scheduler.hours_behind_in_filters(self, counts: [Bool], coverage: Coverage) -> List<F64> {
+  var all_shares = 0.0, all_seconds = 0
+  for at, filter in @survey.filters {
+    for number, group in @survey.played_groups() {
+      if counts[number] and group.uses_filter(filter.name) {
+        all_shares += filter.share
+        all_seconds += coverage.filters[at].exposing_seconds
+        break
+      }
+    }
+  }
+
+  List.filled_by(@survey.filters.size, at => {
+    due = @survey.filters[at].share / all_shares * F64(all_seconds)
+    (due - F64(coverage.filters[at].exposing_seconds)) / 3600.0
+  })
 }

@@ -179,6 +179,8 @@ of the group's hours, so its stacks end up as much as 0.6 magnitudes shallower.
 - **Groups.** Each group is charged for exactly its own fields' exposures, and never more than its
   `max_hours`. The charges add up to the season's moving, changing and exposing seconds. No field is
   exposed in a filter that its group doesn't use, or in which its depth so far has reached the goal.
+- **Shares.** Given which groups count, the shares of the others make no difference to what any group
+  is due. Finding which ones count is only tested.
 - **Sequences.** A sequence stays on its field, with no pause, and takes its filters in the order and
   the numbers [given above](#sequences), passing over any that's at its goal. It never goes on after a
   dawn or a closing. Otherwise it ends early only if the scheduler refuses its next exposure, and the

@@ -71,6 +71,19 @@ pub fn hours_behind_shares(groups: [Group], charged_seconds: [Int], counts: [Boo
   })
 }
 
+// What's due doesn't depend on anything about a group that doesn't count.
+pub proof fn uncounted_is_ignored(a: [Group], b: [Group], charged: [Int], counts: [Bool]) {
+  require a.size == b.size == charged.size == counts.size
+  require every at in 0..counts.size {
+    if counts[at] { identical(a[at].share, b[at].share) }
+  }
+
+  claim if hours_behind_shares(a, charged, counts) returns first
+      and hours_behind_shares(b, charged, counts) returns second {
+    identical(first, second)
+  }
+}
+
 // Refuses what's wrong with a survey's groups, beyond the types of their settings.
 pub fn check(groups: [Group], filters: [Filter]) {
   var names = Set<Text>()

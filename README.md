@@ -69,6 +69,19 @@ numbers.
 | `groups` | Optional. See [Groups](#groups). |
 | `strategies` | Each has a `name` and `weights`. |
 
+**Change each filter's `depth` along with its `exposure_seconds`, its `sky_brightness` and the
+`median_seeing`.** The program takes `depth` as given, so otherwise a shorter exposure or a worse site
+can look as good or better. Add these magnitudes to `depth`, and add them all if several change:
+
+| When you change | Add to `depth` | For example |
+|-|-|-|
+| `exposure_seconds` | 1.25 × log10(new ÷ old) | From 90 to 30 seconds, -0.60 |
+| `sky_brightness` | 0.5 × (new − old) | From 22.2 to 19, -1.60 |
+| `median_seeing`, for every filter | -2.5 × log10(new ÷ old) | From 0.8 to 2.5 arcseconds, -1.24 |
+
+These hold while the noise comes from the sky, as the program assumes. A camera's own noise makes
+very short exposures shallower still.
+
 Of all the fields and filters that it may take, the scheduler picks the one with the highest weighted
 sum, unless it's in the middle of a [sequence](#sequences). A weight that's left out is 0.
 

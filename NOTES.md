@@ -1,13 +1,7 @@
 # Notes
 
 ## Open questions about the spec
-A sequence, as it was asked for, stops only for dawn or the dome, but then it could break rules 1, 9
-and 10. Those rules win. Are these the right ways to keep them?
-- **Limits and hours.** If the next exposure would be too low, too near the moon or past the group's
-  `max_hours`, the sequence ends there, as it does at dawn, even if a later filter's would fit.
-- **Goals.** A sequence passes over a filter in which the field has reached its goal, even partway
-  through that filter's exposures, and goes on to the next. So a field that's at its goal in one
-  filter no longer gets that color, and a group that always needs every color should set no goals.
+None.
 
 ## Rules that must always hold
 1. The telescope is never sent to a field that's below the altitude limit or too near the moon.
@@ -76,6 +70,11 @@ and 10. Those rules win. Are these the right ways to keep them?
   move or no filter change.
 - What a group is due is worked out afresh at each pick. So one that can be taken again, as when its
   fields come back into the night, is due its share of the time that the others had meanwhile.
+- If a sequence's next exposure would be too low, too near the moon or past the group's `max_hours`,
+  the sequence ends there, as it does at dawn, even if a later filter's would fit.
+- A sequence passes over a filter in which the field has reached its goal, even partway through that
+  filter's exposures, and goes on to the next. So a field that's at its goal in one filter no longer
+  gets that color, and a group that always needs every color should set no goals.
 - A field that was never exposed in a filter has reached no goal in it, however low the goal is.
 - Percentiles are by nearest rank. Those of depth and of nights seen count a field that was never
   exposed as the worst. A field that's up on no night is left out, but still counts as never visited.

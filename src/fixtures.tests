@@ -68,6 +68,11 @@ pub fn small_survey() -> Survey {
   }
 }
 
+// Returns a group's `depth_goals`, from each filter's name and magnitude.
+pub fn goals(listed: [(Str, F64)]) -> Map<Text, F64> {
+  Map.of(listed, ((filter, magnitude)) => (Text(filter), magnitude))
+}
+
 fn draw_group(name: Str, edit rng: random.Rng) -> Group {
   var group = Group { name }
   if rng.chance(0.5) { group.revisit_nights = Nights(1 + rng.below(5)) }

@@ -3,7 +3,7 @@ import sim
 import server/scenarios {
   CommandResult, main_host, read_file, remove_file, run_command, start_command, write_file,
 }
-import ./command/surveys { cells_of, number, printed, table_rows }
+import ./command/surveys { number, printed, refusal, table_rows }
 
 const example: Str = embed "../example/survey.json"
 const three_fields = "name,ra,dec\nCDFS,53.1,-28.1\nCOSMOS,150.1,2.2\nPolaris,38,89.3\n"
@@ -16,10 +16,6 @@ pub fn with_tool(scene: fn()) {
     files: [("survey", example), ("fields", three_fields)],
     scene,
   )
-}
-
-fn refusal(message: Str) -> CommandResult {
-  CommandResult { exit_code: 2, stderr: "skysim: {message}\n" }
 }
 
 test "the report has a column for each strategy" with scenarios {
@@ -294,17 +290,6 @@ const six_nights = [("2027-01-01", "2027-01-04"), (`"nights": 10`, `"nights": 6`
 const wide_and_deep =
   "w1,114,-44,wide\nw2,103,-51,wide\nw3,100,-34,wide\nd1,95,-45,deep\n" + "d2,111,-41,deep"
 
-test "the table of fields has each one's group, after its name" with scenarios {
-  with_tool(() => {
-    groups = `{"name": "deep"}, {"name": "wide"}`
-    expect run_groups(groups, even, six_nights, wide_and_deep, "--out run").exit_code == 0
-    expect read_file("run/even-fields.csv") is some(text)
-      and text.starts_with("field,group,ra,dec,")
-    expect table_rows("run/even-fields.csv").map(row => row[..4].join(",")).join(" ")
-      == "w1,wide,114,-44 w2,wide,103,-51 w3,wide,100,-34 d1,deep,95,-45 d2,deep,111,-41"
-  })
-}
-
 test "a field with an unknown group is refused, and so is a group with no fields" with scenarios {
   with_tool(() => {
     groups = `{"name": "wide"}, {"name": "deep"}`
@@ -312,288 +297,6 @@ test "a field with an unknown group is refused, and so is a group with no fields
       == refusal("listed: field cosmos is in the unknown group cosmos")
     expect run_groups(groups + `, {"name": "spare"}`, even, six_nights, wide_and_deep)
       == refusal("listed: group spare has no fields")
-  })
-}
-
-test "a group is charged its exposures' seconds, and has a section of the report" with scenarios {
-  with_tool(() => {
-    groups = `{"name": "wide"}, {"name": "deep"}`
-    first = `{"name": "first", "weights": {}}`
-    report = run_groups(groups, first, six_nights, wide_and_deep, "--out run").stdout
-    charged = ["w", "d"].map(
-      letter => table_rows("run/first-exposures.csv")
-        .filter(row => row[2].starts_with(letter))
-        .sum(row => number(row[4]) + number(row[5]))
-    )
-    expect read_file("run/time.csv") is some(text)
-      and text.lines()[0].ends_with(",closed,charged_wide,charged_deep")
-      and text.lines()[1].ends_with(",{charged[0]},{charged[1]}")
-    expect report.lines().filter(line => line.starts_with("Group")) == ["Group wide", "Group deep"]
-    expect cells_of(report, "hours charged") == ["39.1"]
-  })
-}
-
-test "a group has its own revisit_nights, and its own average for evenness" with scenarios {
-  groups = `{"name": "slow", "revisit_nights": 5}, {"name": "usual"}, `
-    + `{"name": "nightly", "revisit_nights": 1}`
-  strategies = `{"name": "cadence", "weights": {"revisit": 1}}, `
-    + `{"name": "mixed", "weights": {"revisit": 1, "evenness": 0.5}}`
-  changes = [("2027-01-01", "2027-01-02"), (`"nights": 10`, `"nights": 8`), ("1800", "7200")]
-  fields = "s1,108,-33,slow\ns2,108,-35,slow\ns3,104,-40,slow\nu1,121,-49,usual\n"
-    + "u2,120,-40,usual\nlow,100,70,usual\nn1,120,-39,nightly\nn2,100,-39,nightly"
-  with_tool(() => {
-    expect run_groups(groups, strategies, changes, fields) == printed("""
-      8 nights from 2027-01-02, with 54.8 dark hours and weather seed 1
-      8 fields, with 1 never up and left out of the percentiles
-
-                                         cadence       mixed
-      Share of the dark time
-        exposing                           87.6%       87.6%
-        moving                              0.1%        0.1%
-        changing filters                    0.0%        0.0%
-        idle                               12.3%       12.3%
-        closed                              0.0%        0.0%
-
-      Stacked depth, in magnitudes
-        r, median field                    24.44       24.46
-        r, 10th percentile                 24.28       24.32
-        r, share of exposing              100.0%      100.0%
-
-      Visits
-        exposures                             24          24
-        fields never visited                   1           1
-        nights seen, median field              3           3
-        nights seen, 10th percentile           2           2
-        up to date, all fields             87.5%       87.5%
-        up to date, 10th percentile        50.0%       62.5%
-
-      Gaps between visits, in nights
-        median                                 2           2
-        90th percentile                        5           5
-        longest                                5           5
-        3 or fewer                         82.4%       82.4%
-
-      Same-night pairs
-        completed                              0           0
-        exposures in a pair                 0.0%        0.0%
-        a field's nights with a pair        0.0%        0.0%
-
-      Group slow
-        hours charged                       14.0        14.0
-        share of charged time              29.2%       29.2%
-        r, median field                    24.32       24.32
-        r, 10th percentile                 24.28       24.32
-        up to date, all fields            100.0%      100.0%
-        up to date, 10th percentile       100.0%      100.0%
-        pairs completed                        0           0
-        last night exposed            2027-01-09  2027-01-09
-
-      Group usual
-        hours charged                       12.0        12.0
-        share of charged time              25.0%       25.0%
-        r, median field                    24.42       24.42
-        r, 10th percentile                 24.42       24.42
-        up to date, all fields             87.5%       87.5%
-        up to date, 10th percentile        87.5%       87.5%
-        pairs completed                        0           0
-        last night exposed            2027-01-09  2027-01-09
-
-      Group nightly
-        hours charged                       22.0        22.0
-        share of charged time              45.8%       45.8%
-        r, median field                    24.65       24.78
-        r, 10th percentile                 24.65       24.78
-        up to date, all fields             68.8%       68.8%
-        up to date, 10th percentile        50.0%       62.5%
-        pairs completed                        0           0
-        last night exposed            2027-01-09  2027-01-09
-
-      """)
-  })
-}
-
-// Lists g before the steady survey's r.
-const with_g = (
-  `"filters": [{"name": "r"`,
-  `"filters": [{"name": "g", "exposure_seconds": 1800, "depth": 24.5, "sky_brightness": 22.2, `
-    + `"extinction": 0.2}, {"name": "r"`,
-)
-
-test "a group is taken only in its filters, and only until it reaches its goals" with scenarios {
-  groups = `{"name": "deep", "filters": ["r", "g"], "depth_goals": {"r": 24.5, "g": 25.2}}, `
-    + `{"name": "wide", "filters": ["r"]}`
-  strategies = `{"name": "first", "weights": {}}, `
-    + `{"name": "paired", "weights": {"pair": 2, "evenness": 1}}`
-  i = `0.12}, {"name": "i", "exposure_seconds": 1800, "depth": 23.5, "sky_brightness": 20.5, `
-    + `"extinction": 0.09}`
-  changes = [(`"nights": 10`, `"nights": 4`), (with_g.0, with_g.1[..]), ("0.12}", i[..])]
-  fields = "d1,95,-47,deep\nd2,95,-38,deep\nd3,118,-54,deep\nday,290,-20,deep\n"
-    + "w1,116,-32,wide\nw2,102,-55,wide"
-  with_tool(() => {
-    expect run_groups(groups, strategies, changes, fields) == printed("""
-      4 nights from 2027-01-01, with 27.2 dark hours and weather seed 1
-      6 fields, with 1 never up and left out of the percentiles
-
-                                           first      paired
-      Share of the dark time
-        exposing                           95.6%       95.6%
-        moving                              0.3%        0.3%
-        changing filters                    0.6%        0.6%
-        idle                                3.5%        3.5%
-        closed                              0.0%        0.0%
-
-      Stacked depth, in magnitudes
-        g, median field                    25.24       24.32
-        g, 10th percentile                 25.23       24.24
-        g, share of exposing               32.7%        5.8%
-        r, median field                    24.55       23.91
-        r, 10th percentile                     -       23.78
-        r, share of exposing               67.3%       94.2%
-        i, median field                        -           -
-        i, 10th percentile                     -           -
-        i, share of exposing                0.0%        0.0%
-
-      Visits
-        exposures                             52          52
-        fields never visited                   2           1
-        nights seen, median field              2           1
-        nights seen, 10th percentile           0           1
-        up to date, all fields             60.0%       85.0%
-        up to date, 10th percentile         0.0%       75.0%
-
-      Gaps between visits, in nights
-        median                                 1           1
-        90th percentile                        1           1
-        longest                                1           1
-        3 or fewer                        100.0%      100.0%
-
-      Same-night pairs
-        completed                             24          24
-        exposures in a pair                92.3%       92.3%
-        a field's nights with a pair      100.0%      100.0%
-
-      Group deep
-        hours charged                       14.2         3.1
-        share of charged time              54.1%       12.0%
-        g, median field                    25.24       24.32
-        g, 10th percentile                 25.23       24.24
-        g, at goal                        100.0%        0.0%
-        r, median field                    24.55       23.82
-        r, 10th percentile                 24.53       23.78
-        r, at goal                        100.0%        0.0%
-        up to date, all fields             83.3%       75.0%
-        up to date, 10th percentile        75.0%       75.0%
-        pairs completed                       13           3
-        last night exposed            2027-01-03  2027-01-01
-
-      Group wide
-        hours charged                       12.0        23.1
-        share of charged time              45.9%       88.0%
-        r, median field                        -       25.52
-        r, 10th percentile                     -       25.52
-        up to date, all fields             25.0%      100.0%
-        up to date, 10th percentile         0.0%      100.0%
-        pairs completed                       11          21
-        last night exposed            2027-01-04  2027-01-04
-
-      """)
-  })
-}
-
-test "a goal in a filter that the group doesn't use is refused" with scenarios {
-  groups = `{"name": "wide"}, {"name": "deep", "filters": ["r"], "depth_goals": {"g": 26}}`
-  with_tool(() => {
-    expect run_groups(groups, even, [(with_g.0, with_g.1[..])], wide_and_deep)
-      == refusal("steady: group deep has a goal in the filter g, which it doesn't use")
-  })
-}
-
-test "a group may reach its max_hours, but not pass them" with scenarios {
-  groups = `{"name": "exact", "filters": ["g"], "max_hours": 1}, `
-    + `{"name": "short", "filters": ["r"], "max_hours": 1}, {"name": "none", "max_hours": 0}`
-  strategies = `{"name": "first", "weights": {}}, ` + even
-  changes = [
-    ("2027-01-01", "2027-01-04"),
-    (`"nights": 10`, `"nights": 2`),
-    (with_g.0, with_g.1[..]),
-    ("1800", "1794"),
-  ]
-  fields = "a,119,-42,exact\nb,96,-47,exact\nc,125,-39,short\nd,110,-43,short\ne,124,-30,none"
-  with_tool(() => {
-    expect run_groups(groups, strategies, changes, fields, "--out run") == printed("""
-      2 nights from 2027-01-04, with 13.7 dark hours and weather seed 1
-      5 fields
-
-                                           first        even
-      Share of the dark time
-        exposing                           10.9%       10.9%
-        moving                              0.0%        0.0%
-        changing filters                    0.2%        0.2%
-        idle                               88.8%       88.8%
-        closed                              0.0%        0.0%
-
-      Stacked depth, in magnitudes
-        g, median field                        -       23.93
-        g, 10th percentile                     -           -
-        g, share of exposing               66.7%       66.7%
-        r, median field                        -           -
-        r, 10th percentile                     -           -
-        r, share of exposing               33.3%       33.3%
-
-      Visits
-        exposures                              3           3
-        fields never visited                   3           2
-        nights seen, median field              0           1
-        nights seen, 10th percentile           0           0
-        up to date, all fields             40.0%       60.0%
-        up to date, 10th percentile         0.0%        0.0%
-
-      Gaps between visits, in nights
-        median                                 -           -
-        90th percentile                        -           -
-        longest                                -           -
-        3 or fewer                             -           -
-
-      Same-night pairs
-        completed                              1           0
-        exposures in a pair                66.7%        0.0%
-        a field's nights with a pair       50.0%        0.0%
-
-      Group exact
-        hours charged                        1.0         1.0
-        share of charged time              65.2%       65.2%
-        g, median field                        -       23.93
-        g, 10th percentile                     -       23.93
-        up to date, all fields             50.0%      100.0%
-        up to date, 10th percentile         0.0%      100.0%
-        pairs completed                        1           0
-        last night exposed            2027-01-04  2027-01-04
-
-      Group short
-        hours charged                        0.5         0.5
-        share of charged time              34.8%       34.8%
-        r, median field                        -           -
-        r, 10th percentile                     -           -
-        up to date, all fields             50.0%       50.0%
-        up to date, 10th percentile         0.0%        0.0%
-        pairs completed                        0           0
-        last night exposed            2027-01-04  2027-01-04
-
-      Group none
-        hours charged                        0.0         0.0
-        share of charged time               0.0%        0.0%
-        g, median field                        -           -
-        g, 10th percentile                     -           -
-        r, median field                        -           -
-        r, 10th percentile                     -           -
-        up to date, all fields              0.0%        0.0%
-        up to date, 10th percentile         0.0%        0.0%
-        pairs completed                        0           0
-        last night exposed                     -           -
-
-      """)
-
-    expect table_rows("run/time.csv")[1][7..] == ["3600", "1920", "0"]
   })
 }
 
@@ -658,55 +361,6 @@ test "group_share gives each group its share, where evenness alone doesn't" with
         last night exposed                     -  2027-01-09
 
       """)
-  })
-}
-
-test "without groups, a group column is ignored and group_share does nothing" with scenarios {
-  strategies = even + `, {"name": "shared", "weights": {"evenness": 1, "group_share": 5}}`
-  changes = [("2027-01-01", "2027-01-02"), (`"nights": 10`, `"nights": 3`)]
-  fields = "a,113,-30,wide\nb,119,-53,Deep Field\nc,103,-52,"
-  with_tool(() => {
-    expect run_groups("", strategies, changes, fields, "--out run") == printed("""
-      3 nights from 2027-01-02, with 20.4 dark hours and weather seed 1
-      3 fields
-
-                                        even  shared
-      Share of the dark time
-        exposing                       95.5%   95.5%
-        moving                          0.3%    0.3%
-        changing filters                0.0%    0.0%
-        idle                            4.2%    4.2%
-        closed                          0.0%    0.0%
-
-      Stacked depth, in magnitudes
-        r, median field                25.22   25.22
-        r, 10th percentile             25.21   25.21
-        r, share of exposing          100.0%  100.0%
-
-      Visits
-        exposures                         39      39
-        fields never visited               0       0
-        nights seen, median field          3       3
-        nights seen, 10th percentile       3       3
-        up to date, all fields        100.0%  100.0%
-        up to date, 10th percentile   100.0%  100.0%
-
-      Gaps between visits, in nights
-        median                             1       1
-        90th percentile                    1       1
-        longest                            1       1
-        3 or fewer                    100.0%  100.0%
-
-      Same-night pairs
-        completed                          0       0
-        exposures in a pair             0.0%    0.0%
-        a field's nights with a pair    0.0%    0.0%
-
-      """)
-
-    expect read_file("run/shared-exposures.csv") == read_file("run/even-exposures.csv")
-    expect read_file("run/even-fields.csv") is some(text) and text.starts_with("field,ra,dec,")
-    expect read_file("run/time.csv") is some(times) and times.lines()[0].ends_with(",closed")
   })
 }
 
@@ -1279,59 +933,6 @@ test "--out doesn't replace a catalog that's saved while the season is played" w
       expect all_files().keys().filter(path => path.contains("run/")) == ["run/deep-fields.csv"]
       expect read_file("run/deep-fields.csv") == catalog
     }
-  })
-}
-
-test "an exposure that fits the hours exactly is taken" with scenarios {
-  plain = `{"name": "plain", "weights": {}}`
-  with_tool(() => {
-    expect run_in_r(`{"name": "all", "max_hours": 1}`, plain, "a,72,-21,all", 54) == printed("""
-      2 nights from 2027-01-06, with 13.7 dark hours and weather seed 1
-      1 field
-
-                                           plain
-      Share of the dark time
-        exposing                            6.7%
-        moving                              0.6%
-        changing filters                    0.0%
-        idle                               92.7%
-        closed                              0.0%
-
-      Stacked depth, in magnitudes
-        r, median field                    26.20
-        r, 10th percentile                 26.20
-        r, share of exposing              100.0%
-
-      Visits
-        exposures                             61
-        fields never visited                   0
-        nights seen, median field              1
-        nights seen, 10th percentile           1
-        up to date, all fields            100.0%
-        up to date, 10th percentile       100.0%
-
-      Gaps between visits, in nights
-        median                                 -
-        90th percentile                        -
-        longest                                -
-        3 or fewer                             -
-
-      Same-night pairs
-        completed                             21
-        exposures in a pair                68.9%
-        a field's nights with a pair      100.0%
-
-      Group all
-        hours charged                        1.0
-        share of charged time             100.0%
-        r, median field                    26.20
-        r, 10th percentile                 26.20
-        up to date, all fields            100.0%
-        up to date, 10th percentile       100.0%
-        pairs completed                       21
-        last night exposed            2027-01-06
-
-      """)
   })
 }
 

@@ -13,13 +13,22 @@ import ../weather { Climate }
 
 pub fn date(text: Str) -> time.Date { time.Date.read(text) else panic("a test has a bad date") }
 
+pub fn g(exposure_seconds: ExposureSeconds) -> Filter {
+  Filter { name: "g", exposure_seconds, depth: 24.4, sky_brightness: 22.2, extinction: 0.2 }
+}
+
 pub fn r(exposure_seconds: ExposureSeconds) -> Filter {
   Filter { name: "r", exposure_seconds, depth: 24.0, sky_brightness: 21.2, extinction: 0.12 }
+}
+
+pub fn i(exposure_seconds: ExposureSeconds) -> Filter {
+  Filter { name: "i", exposure_seconds, depth: 23.5, sky_brightness: 20.5, extinction: 0.09 }
 }
 
 // With no weights, it takes the first field that it may.
 pub const first = Strategy { name: "first", weights: Weights {} }
 pub const cadence = Strategy { name: "cadence", weights: Weights { revisit: 1.0 } }
+pub const even = Strategy { name: "even", weights: Weights { evenness: 1.0 } }
 
 // No slew takes it more than a second.
 pub const quick = Telescope {
@@ -61,6 +70,10 @@ pub fn play(survey: Survey, fields: Str, options: Str = "") -> CommandResult {
 }
 
 pub fn printed(stdout: Str) -> CommandResult { CommandResult { exit_code: 0, stdout } }
+
+pub fn refusal(message: Str) -> CommandResult {
+  CommandResult { exit_code: 2, stderr: "skysim: {message}\n" }
+}
 
 // Returns the cells of the report's row that has this label.
 pub fn cells_of(report: Str, label: Str) -> List<Text> {

@@ -397,307 +397,6 @@ fn run_sequences(
   run_groups(groups, strategies, changes, fields, "--nights {nights}")
 }
 
-const shared_and_lazy = `{"name": "shared", "weights": {"evenness": 1, "group_share": 1}}, `
-  + `{"name": "lazy", "weights": {"revisit": 1, "filter_change": 10}}`
-
-const two_of_each = "d1,109,-52,deep\nd2,106,-41,deep\nw1,99,-38,wide\nw2,116,-33,wide"
-
-test "a sequence changes filters whatever the weights, and counts toward pairs" with scenarios {
-  groups = `{"name": "wide"}, {"name": "deep", "exposures_per_filter": 2}`
-  with_tool(() => {
-    result = run_sequences(groups, shared_and_lazy, two_of_each, [1800, 1800], change_seconds: 150)
-    expect result == printed("""
-      2 nights from 2027-01-06, with 13.7 dark hours and weather seed 1
-      4 fields
-
-                                          shared        lazy
-      Share of the dark time
-        exposing                           94.7%       94.7%
-        moving                              0.3%        0.3%
-        changing filters                    1.8%        1.8%
-        idle                                3.2%        3.2%
-        closed                              0.0%        0.0%
-
-      Stacked depth, in magnitudes
-        g, median field                    24.93       24.37
-        g, 10th percentile                 24.91       24.32
-        g, share of exposing               76.9%       50.0%
-        r, median field                        -       23.97
-        r, 10th percentile                     -       23.91
-        r, share of exposing               23.1%       50.0%
-
-      Visits
-        exposures                             26          26
-        fields never visited                   0           0
-        nights seen, median field              2           2
-        nights seen, 10th percentile           2           2
-        up to date, all fields            100.0%      100.0%
-        up to date, 10th percentile       100.0%      100.0%
-
-      Gaps between visits, in nights
-        median                                 1           1
-        90th percentile                        1           1
-        longest                                1           1
-        3 or fewer                        100.0%      100.0%
-
-      Same-night pairs
-        completed                              9          10
-        exposures in a pair                69.2%       76.9%
-        a field's nights with a pair       75.0%       50.0%
-
-      Group wide
-        hours charged                        6.1         2.0
-        share of charged time              45.9%       15.1%
-        g, median field                    25.22       24.32
-        g, 10th percentile                 25.22       24.32
-        r, median field                        -       23.91
-        r, 10th percentile                     -       23.91
-        up to date, all fields            100.0%      100.0%
-        up to date, 10th percentile       100.0%      100.0%
-        pairs completed                        2           0
-        last night exposed            2027-01-07  2027-01-07
-
-      Group deep
-        hours charged                        7.2        11.3
-        share of charged time              54.1%       84.9%
-        g, median field                    24.91       25.12
-        g, 10th percentile                 24.91       25.12
-        r, median field                    24.30       24.72
-        r, 10th percentile                 24.30       24.72
-        up to date, all fields            100.0%      100.0%
-        up to date, 10th percentile       100.0%      100.0%
-        pairs completed                        7          10
-        last night exposed            2027-01-07  2027-01-07
-
-      """)
-  })
-}
-
-test "a sequence follows the survey's order of filters, and not the group's" with scenarios {
-  groups = `{"name": "deep", "filters": ["i", "r", "g"], "exposures_per_filter": 3}`
-  banded = `{"name": "banded", "weights": {"filter_share": 1, "revisit": 1}}`
-  fields = "d1,107,-46,deep\nd2,96,-41,deep"
-  with_tool(() => {
-    expect run_sequences(groups, banded, fields, [1500, 1800, 2400], [1.0, 4.0, 2.0]) == printed("""
-      2 nights from 2027-01-06, with 13.7 dark hours and weather seed 1
-      2 fields
-
-                                          banded
-      Share of the dark time
-        exposing                           97.1%
-        moving                              0.3%
-        changing filters                    2.2%
-        idle                                0.4%
-        closed                              0.0%
-
-      Stacked depth, in magnitudes
-        g, median field                    24.21
-        g, 10th percentile                 24.21
-        g, share of exposing               25.0%
-        r, median field                    24.67
-        r, 10th percentile                 24.67
-        r, share of exposing               45.0%
-        i, median field                        -
-        i, 10th percentile                     -
-        i, share of exposing               30.0%
-
-      Visits
-        exposures                             26
-        fields never visited                   0
-        nights seen, median field              2
-        nights seen, 10th percentile           2
-        up to date, all fields            100.0%
-        up to date, 10th percentile       100.0%
-
-      Gaps between visits, in nights
-        median                                 1
-        90th percentile                        1
-        longest                                1
-        3 or fewer                        100.0%
-
-      Same-night pairs
-        completed                             12
-        exposures in a pair                92.3%
-        a field's nights with a pair      100.0%
-
-      Group deep
-        hours charged                       13.7
-        share of charged time             100.0%
-        g, median field                    24.21
-        g, 10th percentile                 24.21
-        r, median field                    24.67
-        r, 10th percentile                 24.67
-        i, median field                        -
-        i, 10th percentile                     -
-        up to date, all fields            100.0%
-        up to date, 10th percentile       100.0%
-        pairs completed                       12
-        last night exposed            2027-01-07
-
-      """)
-  })
-}
-
-test "a sequence may be longer than the night, and what dawn drops isn't made up" with scenarios {
-  groups = `{"name": "deep", "exposures_per_filter": 4}, {"name": "wide", "filters": ["i"]}`
-  regular = `{"name": "regular", "weights": {"revisit": 1}}`
-  fields = "d1,107,-46,deep\nd2,96,-41,deep\nw1,111,-48,wide"
-  with_tool(() => {
-    expect run_sequences(groups, regular, fields, [3600, 3600, 600], nights: 3) == printed("""
-      3 nights from 2027-01-06, with 20.6 dark hours and weather seed 1
-      3 fields
-
-                                         regular
-      Share of the dark time
-        exposing                           97.0%
-        moving                              0.2%
-        changing filters                    1.3%
-        idle                                1.5%
-        closed                              0.0%
-
-      Stacked depth, in magnitudes
-        g, median field                        -
-        g, 10th percentile                     -
-        g, share of exposing               60.0%
-        r, median field                        -
-        r, 10th percentile                     -
-        r, share of exposing               30.0%
-        i, median field                    23.10
-        i, 10th percentile                     -
-        i, share of exposing               10.0%
-
-      Visits
-        exposures                             30
-        fields never visited                   0
-        nights seen, median field              3
-        nights seen, 10th percentile           1
-        up to date, all fields             88.9%
-        up to date, 10th percentile        66.7%
-
-      Gaps between visits, in nights
-        median                                 1
-        90th percentile                        1
-        longest                                1
-        3 or fewer                        100.0%
-
-      Same-night pairs
-        completed                              5
-        exposures in a pair                33.3%
-        a field's nights with a pair       42.9%
-
-      Group deep
-        hours charged                       20.1
-        share of charged time              99.2%
-        g, median field                        -
-        g, 10th percentile                     -
-        r, median field                        -
-        r, 10th percentile                     -
-        i, median field                        -
-        i, 10th percentile                     -
-        up to date, all fields            100.0%
-        up to date, 10th percentile       100.0%
-        pairs completed                        5
-        last night exposed            2027-01-08
-
-      Group wide
-        hours charged                        0.2
-        share of charged time               0.8%
-        i, median field                    23.10
-        i, 10th percentile                 23.10
-        up to date, all fields             66.7%
-        up to date, 10th percentile        66.7%
-        pairs completed                        0
-        last night exposed            2027-01-07
-
-      """)
-  })
-}
-
-test "each group has sequences of its own length, in its own filters" with scenarios {
-  groups = `{"name": "colors", "filters": ["g", "i"], "exposures_per_filter": 1}, `
-    + `{"name": "bursts", "filters": ["r"], "exposures_per_filter": 3}`
-  strategy =
-    `{"name": "shared", "weights": {"group_share": 1, "revisit": 1, "filter_change": 0.01}}`
-  fields = "c1,99,-51,colors\nc2,97,-41,colors\nb1,98,-48,bursts\nb2,109,-48,bursts"
-  with_tool(() => {
-    result = run_sequences(groups, strategy, fields, [1800, 1800, 1800], change_seconds: 90)
-    expect result == printed("""
-      2 nights from 2027-01-06, with 13.7 dark hours and weather seed 1
-      4 fields
-
-                                          shared
-      Share of the dark time
-        exposing                           94.7%
-        moving                              0.3%
-        changing filters                    2.9%
-        idle                                2.1%
-        closed                              0.0%
-
-      Stacked depth, in magnitudes
-        g, median field                    24.75
-        g, 10th percentile                 24.75
-        g, share of exposing               23.1%
-        r, median field                    24.88
-        r, 10th percentile                 24.88
-        r, share of exposing               50.0%
-        i, median field                    23.84
-        i, 10th percentile                 23.84
-        i, share of exposing               26.9%
-
-      Visits
-        exposures                             26
-        fields never visited                   0
-        nights seen, median field              2
-        nights seen, 10th percentile           2
-        up to date, all fields            100.0%
-        up to date, 10th percentile       100.0%
-
-      Gaps between visits, in nights
-        median                                 1
-        90th percentile                        1
-        longest                                1
-        3 or fewer                        100.0%
-
-      Same-night pairs
-        completed                             10
-        exposures in a pair                76.9%
-        a field's nights with a pair      100.0%
-
-      Group colors
-        hours charged                        6.8
-        share of charged time              50.6%
-        g, median field                    24.75
-        g, 10th percentile                 24.75
-        i, median field                    23.84
-        i, 10th percentile                 23.84
-        up to date, all fields            100.0%
-        up to date, 10th percentile       100.0%
-        pairs completed                        6
-        last night exposed            2027-01-07
-
-      Group bursts
-        hours charged                        6.6
-        share of charged time              49.4%
-        r, median field                    24.88
-        r, 10th percentile                 24.88
-        up to date, all fields            100.0%
-        up to date, 10th percentile       100.0%
-        pairs completed                        4
-        last night exposed            2027-01-07
-
-      """)
-  })
-}
-
-test "a bad exposures_per_filter is refused by name" with scenarios {
-  groups = `{"name": "wide"}, {"name": "deep", "exposures_per_filter": ` + each("0", "1.5") + "}"
-  with_tool(() => {
-    result = run_sequences(groups, shared_and_lazy, two_of_each, [1800, 1800], change_seconds: 150)
-    expect (result.exit_code, result.stdout) == (2, "")
-    expect result.stderr.starts_with(`skysim: steady: "groups[1].exposures_per_filter": `)
-  })
-}
-
 // Runs the steady survey from 2027-01-06, with its one filter's exposures this long.
 fn run_in_r(
   groups: Str,

@@ -30,6 +30,11 @@ pub const first = Strategy { name: "first", weights: Weights {} }
 pub const cadence = Strategy { name: "cadence", weights: Weights { revisit: 1.0 } }
 pub const even = Strategy { name: "even", weights: Weights { evenness: 1.0 } }
 
+pub const even_and_shared = Strategy {
+  name: "shared",
+  weights: Weights { evenness: 1.0, group_share: 1.0 },
+}
+
 // No slew takes it more than a second.
 pub const quick = Telescope {
   min_altitude: 30.0,
@@ -64,7 +69,18 @@ pub fn steady() -> Survey {
 
 // Saves the survey as `steady` and the text of its catalog as `listed`, and runs the command.
 pub fn play(survey: Survey, fields: Str, options: Str = "") -> CommandResult {
-  write_file("steady", json.encode(survey))
+  play_json(json.encode(survey), fields, options)
+}
+
+// Returns the survey's JSON with one setting replaced, for a mistake that a Survey can't hold.
+pub fn with_setting(survey: Survey, path: [Str], value: Str) -> Text {
+  var settings = json.parse(json.encode(survey)).tree()
+  expect settings.put_at(path, json.parse(value).tree())
+  settings.json()
+}
+
+pub fn play_json(survey: Str, fields: Str, options: Str = "") -> CommandResult {
+  write_file("steady", survey)
   write_file("listed", fields)
   run_command("steady listed {options}".trim())
 }

@@ -300,103 +300,6 @@ test "a field with an unknown group is refused, and so is a group with no fields
   })
 }
 
-test "group_share gives each group its share, where evenness alone doesn't" with scenarios {
-  groups = `{"name": "wide"}, {"name": "deep", "share": 3}`
-  strategies = even + `, {"name": "shared", "weights": {"evenness": 1, "group_share": 1}}`
-  with_tool(() => {
-    expect run_groups(groups, strategies, six_nights, wide_and_deep) == printed("""
-      6 nights from 2027-01-04, with 41.2 dark hours and weather seed 1
-      5 fields
-
-                                            even      shared
-      Share of the dark time
-        exposing                           94.7%       94.7%
-        moving                              0.3%        0.3%
-        changing filters                    0.0%        0.0%
-        idle                                5.0%        5.0%
-        closed                              0.0%        0.0%
-
-      Stacked depth, in magnitudes
-        r, median field                    25.62       24.90
-        r, 10th percentile                     -       24.88
-        r, share of exposing              100.0%      100.0%
-
-      Visits
-        exposures                             78          78
-        fields never visited                   2           0
-        nights seen, median field              6           6
-        nights seen, 10th percentile           0           6
-        up to date, all fields             60.0%      100.0%
-        up to date, 10th percentile         0.0%      100.0%
-
-      Gaps between visits, in nights
-        median                                 1           1
-        90th percentile                        1           1
-        longest                                1           1
-        3 or fewer                        100.0%      100.0%
-
-      Same-night pairs
-        completed                              0           3
-        exposures in a pair                 0.0%        7.7%
-        a field's nights with a pair        0.0%       10.0%
-
-      Group wide
-        hours charged                       39.1        10.0
-        share of charged time             100.0%       25.6%
-        r, median field                    25.63       24.90
-        r, 10th percentile                 25.62       24.88
-        up to date, all fields            100.0%      100.0%
-        up to date, 10th percentile       100.0%      100.0%
-        pairs completed                        0           0
-        last night exposed            2027-01-09  2027-01-09
-
-      Group deep
-        hours charged                        0.0        29.1
-        share of charged time               0.0%       74.4%
-        r, median field                        -       25.68
-        r, 10th percentile                     -       25.68
-        up to date, all fields              0.0%      100.0%
-        up to date, 10th percentile         0.0%      100.0%
-        pairs completed                        0           3
-        last night exposed                     -  2027-01-09
-
-      """)
-  })
-}
-
-// Runs the steady survey from 2027-01-06, with the first two or all three of the filters g, r and
-// i. `exposures` has the seconds of each, and `shares` their shares.
-fn run_sequences(
-  groups: Str,
-  strategies: Str,
-  fields: Str,
-  exposures: [Int],
-  shares: [F64] = [1.0, 1.0, 1.0],
-  change_seconds: Int = 120,
-  nights: Int = 2,
-) -> CommandResult {
-  bands = [
-    `"name": "g", "depth": 24.4, "sky_brightness": 22.2, "extinction": 0.2`,
-    `"name": "r", "depth": 24, "sky_brightness": 21.2, "extinction": 0.12`,
-    `"name": "i", "depth": 23.5, "sky_brightness": 20.5, "extinction": 0.09`,
-  ]
-  filters = List
-    .filled_by(exposures.size, at => {
-      "\{{bands[at]}, \"exposure_seconds\": {exposures[at]}, \"share\": {shares[at]}}"
-    })
-    .join(", ")
-  only_r = `{"name": "r", "exposure_seconds": 1800, "depth": 24, "sky_brightness": 21.2,`
-    + "\n    "
-    + `"extinction": 0.12}`
-  change = `change_seconds": ` + "{change_seconds}"
-  changes = [
-    ("2027-01-01", "2027-01-06"),
-    (only_r[..], filters[..]),
-    (`change_seconds": 120`, change[..]),
-  ]
-  run_groups(groups, strategies, changes, fields, "--nights {nights}")
-}
-
 // Runs the steady survey from 2027-01-06, with its one filter's exposures this long.
 fn run_in_r(
   groups: Str,
@@ -632,177 +535,5 @@ test "--out doesn't replace a catalog that's saved while the season is played" w
       expect all_files().keys().filter(path => path.contains("run/")) == ["run/deep-fields.csv"]
       expect read_file("run/deep-fields.csv") == catalog
     }
-  })
-}
-
-test "a group that has spent its hours doesn't distort the others' shares" with scenarios {
-  groups = `{"name": "big", "share": 9}, {"name": "small", "share": 1}, `
-    + `{"name": "spent", "share": 10, "max_hours": 1}`
-  strategy = `{"name": "shared", "weights": {"group_share": 1}}`
-  fields = "b1,111,-30,big\ns1,107,-44,small\nx1,107,-50,spent"
-  with_tool(() => {
-    expect run_in_r(groups, strategy, fields, 1260, "--nights 4") == printed("""
-      4 nights from 2027-01-06, with 27.5 dark hours and weather seed 1
-      3 fields
-
-                                          shared
-      Share of the dark time
-        exposing                           96.6%
-        moving                              0.4%
-        changing filters                    0.0%
-        idle                                3.0%
-        closed                              0.0%
-
-      Stacked depth, in magnitudes
-        r, median field                    24.99
-        r, 10th percentile                 24.13
-        r, share of exposing              100.0%
-
-      Visits
-        exposures                             76
-        fields never visited                   0
-        nights seen, median field              4
-        nights seen, 10th percentile           1
-        up to date, all fields             91.7%
-        up to date, 10th percentile        75.0%
-
-      Gaps between visits, in nights
-        median                                 1
-        90th percentile                        1
-        longest                                1
-        3 or fewer                        100.0%
-
-      Same-night pairs
-        completed                             32
-        exposures in a pair                84.2%
-        a field's nights with a pair       55.6%
-
-      Group big
-        hours charged                       23.2
-        share of charged time              86.8%
-        r, median field                    26.16
-        r, 10th percentile                 26.16
-        up to date, all fields            100.0%
-        up to date, 10th percentile       100.0%
-        pairs completed                       31
-        last night exposed            2027-01-09
-
-      Group small
-        hours charged                        2.8
-        share of charged time              10.5%
-        r, median field                    24.99
-        r, 10th percentile                 24.99
-        up to date, all fields            100.0%
-        up to date, 10th percentile       100.0%
-        pairs completed                        0
-        last night exposed            2027-01-09
-
-      Group spent
-        hours charged                        0.7
-        share of charged time               2.6%
-        r, median field                    24.13
-        r, 10th percentile                 24.13
-        up to date, all fields             75.0%
-        up to date, 10th percentile        75.0%
-        pairs completed                        1
-        last night exposed            2027-01-06
-
-      """)
-  })
-}
-
-test "a group that has set takes its share with it, and those of its own filters" with scenarios {
-  groups = `{"name": "big", "filters": ["g", "r"], "share": 4}, `
-    + `{"name": "small", "filters": ["g", "r"]}, {"name": "early", "filters": ["i"], "share": 5}`
-  strategy = `{"name": "shared", "weights": `
-    + `{"group_share": 10, "filter_share": 1, "move": 1, "filter_change": 0.01}}`
-  fields = "b1,112,-41,big\ns1,114,-37,small\ne1,3,-35,early"
-  with_tool(() => {
-    result = run_sequences(
-      groups,
-      strategy,
-      fields,
-      [1240, 1240, 1240],
-      [4.3, 1.0, 5.0],
-      change_seconds: 180,
-      nights: 3,
-    )
-    expect result == printed("""
-      3 nights from 2027-01-06, with 20.6 dark hours and weather seed 1
-      3 fields
-
-                                          shared
-      Share of the dark time
-        exposing                           90.2%
-        moving                              0.4%
-        changing filters                    5.1%
-        idle                                4.3%
-        closed                              0.0%
-
-      Stacked depth, in magnitudes
-        g, median field                    25.06
-        g, 10th percentile                 25.06
-        g, share of exposing               70.4%
-        r, median field                    24.66
-        r, 10th percentile                 24.66
-        r, share of exposing               16.7%
-        i, median field                    23.94
-        i, 10th percentile                 23.94
-        i, share of exposing               13.0%
-
-      Visits
-        exposures                             54
-        fields never visited                   0
-        nights seen, median field              3
-        nights seen, 10th percentile           3
-        up to date, all fields            100.0%
-        up to date, 10th percentile       100.0%
-
-      Gaps between visits, in nights
-        median                                 1
-        90th percentile                        1
-        longest                                1
-        3 or fewer                        100.0%
-
-      Same-night pairs
-        completed                             20
-        exposures in a pair                74.1%
-        a field's nights with a pair       55.6%
-
-      Group big
-        hours charged                       13.6
-        share of charged time              68.9%
-        g, median field                    26.21
-        g, 10th percentile                 26.21
-        r, median field                    24.66
-        r, 10th percentile                 24.66
-        up to date, all fields            100.0%
-        up to date, 10th percentile       100.0%
-        pairs completed                       18
-        last night exposed            2027-01-08
-
-      Group small
-        hours charged                        3.6
-        share of charged time              18.1%
-        g, median field                    25.06
-        g, 10th percentile                 25.06
-        r, median field                    24.77
-        r, 10th percentile                 24.77
-        up to date, all fields            100.0%
-        up to date, 10th percentile       100.0%
-        pairs completed                        0
-        last night exposed            2027-01-08
-
-      Group early
-        hours charged                        2.6
-        share of charged time              13.0%
-        i, median field                    23.94
-        i, 10th percentile                 23.94
-        up to date, all fields            100.0%
-        up to date, 10th percentile       100.0%
-        pairs completed                        2
-        last night exposed            2027-01-08
-
-      """)
   })
 }

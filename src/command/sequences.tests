@@ -1,6 +1,7 @@
 // Groups whose fields are taken in sequences of filters.
 import server/scenarios
 import ../depth { Filter }
+import ../fixtures { goals }
 import ../group { Group }
 import ../main { with_tool }
 import ../survey { Strategy, Survey, Weights }
@@ -345,6 +346,233 @@ test "each group has sequences of its own length, in its own filters" with scena
         up to date, all fields            100.0%
         up to date, 10th percentile       100.0%
         pairs completed                        4
+        last night exposed            2027-01-07
+
+      """)
+  })
+}
+
+test "a sequence passes over a filter that has reached its goal" with scenarios {
+  survey = Survey {
+    ..steady(),
+    telescope: Telescope { ..quick, filter_change_seconds: 180 },
+    filters: [g(1680), r(1680), i(1680)],
+    groups: [Group { name: "deep", depth_goals: goals([("g", 24.5)]), exposures_per_filter: 3 }],
+    strategies: [regular],
+  }
+
+  fields = "name,ra,dec,group\nd1,99,-47,deep\nd2,114,-40,deep\n"
+  with_tool(() => {
+    expect play(survey, fields) == printed("""
+      2 nights from 2027-01-06, with 13.7 dark hours and weather seed 1
+      2 fields
+
+                                         regular
+      Share of the dark time
+        exposing                           95.2%
+        moving                              0.3%
+        changing filters                    3.6%
+        idle                                0.9%
+        closed                              0.0%
+
+      Stacked depth, in magnitudes
+        g, median field                    24.56
+        g, 10th percentile                 24.56
+        g, share of exposing               14.3%
+        r, median field                    24.91
+        r, 10th percentile                 24.91
+        r, share of exposing               50.0%
+        i, median field                    24.14
+        i, 10th percentile                 24.14
+        i, share of exposing               35.7%
+
+      Visits
+        exposures                             28
+        fields never visited                   0
+        nights seen, median field              2
+        nights seen, 10th percentile           2
+        up to date, all fields            100.0%
+        up to date, 10th percentile       100.0%
+
+      Gaps between visits, in nights
+        median                                 1
+        90th percentile                        1
+        longest                                1
+        3 or fewer                        100.0%
+
+      Same-night pairs
+        completed                             14
+        exposures in a pair               100.0%
+        a field's nights with a pair      100.0%
+
+      Group deep
+        hours charged                       13.6
+        share of charged time             100.0%
+        g, median field                    24.56
+        g, 10th percentile                 24.56
+        g, at goal                        100.0%
+        r, median field                    24.91
+        r, 10th percentile                 24.91
+        i, median field                    24.14
+        i, 10th percentile                 24.14
+        up to date, all fields            100.0%
+        up to date, 10th percentile       100.0%
+        pairs completed                       14
+        last night exposed            2027-01-07
+
+      """)
+  })
+}
+
+test "a sequence ends at its group's hours, even if a later filter would fit" with scenarios {
+  survey = Survey {
+    ..steady(),
+    telescope: Telescope { ..quick, filter_change_seconds: 180 },
+    filters: [g(1500), r(2580), i(520)],
+    groups: [
+      Group { name: "deep", max_hours: 2, exposures_per_filter: 2 },
+      Group { name: "wide", filters: ["r"] },
+    ],
+    strategies: [regular],
+  }
+
+  fields = "name,ra,dec,group\nd1,113,-51,deep\nd2,100,-53,deep\nw1,98,-43,wide\n"
+  with_tool(() => {
+    expect play(survey, fields) == printed("""
+      2 nights from 2027-01-06, with 13.7 dark hours and weather seed 1
+      3 fields
+
+                                         regular
+      Share of the dark time
+        exposing                           91.7%
+        moving                              0.2%
+        changing filters                    1.1%
+        idle                                7.0%
+        closed                              0.0%
+
+      Stacked depth, in magnitudes
+        g, median field                        -
+        g, 10th percentile                     -
+        g, share of exposing                6.6%
+        r, median field                    23.75
+        r, 10th percentile                     -
+        r, share of exposing               91.1%
+        i, median field                        -
+        i, 10th percentile                     -
+        i, share of exposing                2.3%
+
+      Visits
+        exposures                             20
+        fields never visited                   0
+        nights seen, median field              1
+        nights seen, 10th percentile           1
+        up to date, all fields            100.0%
+        up to date, 10th percentile       100.0%
+
+      Gaps between visits, in nights
+        median                                 1
+        90th percentile                        1
+        longest                                1
+        3 or fewer                        100.0%
+
+      Same-night pairs
+        completed                              8
+        exposures in a pair                80.0%
+        a field's nights with a pair       75.0%
+
+      Group deep
+        hours charged                        1.9
+        share of charged time              15.2%
+        g, median field                        -
+        g, 10th percentile                     -
+        r, median field                        -
+        r, 10th percentile                     -
+        i, median field                        -
+        i, 10th percentile                     -
+        up to date, all fields            100.0%
+        up to date, 10th percentile       100.0%
+        pairs completed                        1
+        last night exposed            2027-01-06
+
+      Group wide
+        hours charged                       10.8
+        share of charged time              84.8%
+        r, median field                    25.34
+        r, 10th percentile                 25.34
+        up to date, all fields            100.0%
+        up to date, 10th percentile       100.0%
+        pairs completed                        7
+        last night exposed            2027-01-07
+
+      """)
+  })
+}
+
+test "a sequence ends as its field sets" with scenarios {
+  survey = Survey {
+    ..steady(),
+    telescope: Telescope { ..quick, filter_change_seconds: 90 },
+    filters: [g(1620), r(1620), i(1620)],
+    groups: [Group { name: "deep", exposures_per_filter: 2 }],
+    strategies: [regular],
+  }
+
+  fields = "name,ra,dec,group\nsetting,8,-31,deep\nhigh,100,-55,deep\n"
+  with_tool(() => {
+    expect play(survey, fields) == printed("""
+      2 nights from 2027-01-06, with 13.7 dark hours and weather seed 1
+      2 fields
+
+                                         regular
+      Share of the dark time
+        exposing                           91.8%
+        moving                              0.3%
+        changing filters                    2.7%
+        idle                                5.2%
+        closed                              0.0%
+
+      Stacked depth, in magnitudes
+        g, median field                    24.64
+        g, 10th percentile                 24.64
+        g, share of exposing               42.9%
+        r, median field                    23.63
+        r, 10th percentile                 23.63
+        r, share of exposing               35.7%
+        i, median field                        -
+        i, 10th percentile                     -
+        i, share of exposing               21.4%
+
+      Visits
+        exposures                             28
+        fields never visited                   0
+        nights seen, median field              2
+        nights seen, 10th percentile           2
+        up to date, all fields            100.0%
+        up to date, 10th percentile       100.0%
+
+      Gaps between visits, in nights
+        median                                 1
+        90th percentile                        1
+        longest                                1
+        3 or fewer                        100.0%
+
+      Same-night pairs
+        completed                             12
+        exposures in a pair                85.7%
+        a field's nights with a pair      100.0%
+
+      Group deep
+        hours charged                       13.0
+        share of charged time             100.0%
+        g, median field                    24.64
+        g, 10th percentile                 24.64
+        r, median field                    23.63
+        r, 10th percentile                 23.63
+        i, median field                        -
+        i, 10th percentile                     -
+        up to date, all fields            100.0%
+        up to date, 10th percentile       100.0%
+        pairs completed                       12
         last night exposed            2027-01-07
 
       """)

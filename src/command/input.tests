@@ -4,9 +4,10 @@ import server/scenarios { read_file, run_command, write_file }
 import ../group { Group }
 import ../main { example, with_tool }
 import ../survey { Survey }
+import ../telescope { Telescope }
 import ./groups { six_nights, wide_and_deep }
 import ./surveys {
-  date, even_and_shared, play, play_json, printed, r, refusal, steady, with_setting,
+  date, even_and_shared, play, play_json, printed, quick, r, refusal, steady, with_setting,
 }
 
 test "bad input is refused with the file and the reason" with scenarios {
@@ -170,5 +171,94 @@ test "a field whose group is blank is refused by its own name, after an empty ro
   fields = "name,ra,dec,group\nd1,116,-30,deep\n,,,\nw1,100,-47,wide\norphan,101,-40,\n"
   with_tool(() => {
     expect play(three_to_one(), fields) == refusal("listed: field orphan has a blank group")
+  })
+}
+
+pub fn one_to_two() -> Survey {
+  Survey {
+    ..steady(),
+    telescope: Telescope { ..quick, filter_change_seconds: 150 },
+    filters: [r(1680)],
+    groups: [Group { name: "wide" }, Group { name: "deep", share: 2.0 }],
+    strategies: [even_and_shared],
+  }
+}
+
+test "a catalog is read as a spreadsheet saves it" with scenarios {
+  lines = [
+    "\u{feff} group ,error,dec,name,error,ra",
+    ` deep ,0.1,-54,"M 1, east",0.2,111`,
+    ",,,,,",
+    "wide,,-39,w1,, 106",
+    "",
+    `"wide","two`,
+    `lines",-43,w2,,113`,
+    "",
+  ]
+  with_tool(() => {
+    expect play(one_to_two(), lines.join("\r\n")) == printed("""
+      2 nights from 2027-01-06, with 13.7 dark hours and weather seed 1
+      3 fields
+
+                                          shared
+      Share of the dark time
+        exposing                           95.2%
+        moving                              0.3%
+        changing filters                    0.0%
+        idle                                4.5%
+        closed                              0.0%
+
+      Stacked depth, in magnitudes
+        r, median field                    24.74
+        r, 10th percentile                 24.73
+        r, share of exposing              100.0%
+
+      Visits
+        exposures                             28
+        fields never visited                   0
+        nights seen, median field              2
+        nights seen, 10th percentile           2
+        up to date, all fields            100.0%
+        up to date, 10th percentile       100.0%
+
+      Gaps between visits, in nights
+        median                                 1
+        90th percentile                        1
+        longest                                1
+        3 or fewer                        100.0%
+
+      Same-night pairs
+        completed                              7
+        exposures in a pair                50.0%
+        a field's nights with a pair       33.3%
+
+      Group wide
+        hours charged                        4.7
+        share of charged time              35.7%
+        r, median field                    24.73
+        r, 10th percentile                 24.73
+        up to date, all fields            100.0%
+        up to date, 10th percentile       100.0%
+        pairs completed                        0
+        last night exposed            2027-01-07
+
+      Group deep
+        hours charged                        8.4
+        share of charged time              64.3%
+        r, median field                    25.37
+        r, 10th percentile                 25.37
+        up to date, all fields            100.0%
+        up to date, 10th percentile       100.0%
+        pairs completed                        7
+        last night exposed            2027-01-07
+
+      """)
+  })
+}
+
+test "a catalog with two group columns is refused, even if they agree" with scenarios {
+  fields = "name,group,ra,dec,group\nd1,deep,100,-40,deep\nw1,wide,110,-45,wide\n"
+  with_tool(() => {
+    expect play(one_to_two(), fields) == refusal("listed: two columns are named group")
   })
 }

@@ -8,6 +8,7 @@ import ../depth { Filter }
 import ../main { example, three_fields, with_tool }
 import ../survey { Strategy, Survey }
 import ../tables
+import ./input { one_to_two }
 import ./surveys { cadence, even, number, play, printed, r, refusal, steady, table_rows }
 
 test "--out writes tables that agree with each other, and prints the same report" with scenarios {
@@ -207,6 +208,18 @@ test "a folder that can't be made is a failure to write" with scenarios {
   with_tool(() => {
     result = run_command("survey fields --nights 1 --out fields")
     expect (result.exit_code, result.stdout) == (3, "")
+  })
+}
+
+test "a folder in a table's place keeps its file, and no table is written" with scenarios {
+  fields = "name,ra,dec,group\nd1,111,-54,deep\nw1,106,-39,wide\nw2,113,-43,wide\n"
+  notes = "tables/shared-fields.csv/notes.txt"
+  with_tool(() => {
+    write_file(notes, "Keep this.\n")
+    expect play(one_to_two(), fields, "--out tables")
+      == CommandResult { exit_code: 3, stderr: "skysim: tables/shared-fields.csv: it's a folder\n" }
+    expect all_files().keys().filter(path => path.contains("tables/")) == [notes]
+    expect read_file(notes) == "Keep this.\n"
   })
 }
 

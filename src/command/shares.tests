@@ -257,3 +257,75 @@ test "a group that has set takes its share with it, and those of its own filters
       """)
   })
 }
+
+test "a group that rises late catches up on its share" with scenarios {
+  survey = Survey {
+    ..steady(),
+    nights: 3,
+    telescope: Telescope { ..quick, filter_change_seconds: 150 },
+    filters: [r(1500)],
+    groups: [Group { name: "always", share: 2.0 }, Group { name: "late", share: 1.0 }],
+    strategies: [Strategy { name: "shared", weights: Weights { group_share: 1.0, move: 0.01 } }],
+  }
+
+  fields = "name,ra,dec,group\na1,107,-52,always\nl1,177,-25,late\n"
+  with_tool(() => {
+    expect play(survey, fields) == printed("""
+      3 nights from 2027-01-06, with 20.6 dark hours and weather seed 1
+      2 fields
+
+                                          shared
+      Share of the dark time
+        exposing                           97.0%
+        moving                              0.3%
+        changing filters                    0.0%
+        idle                                2.7%
+        closed                              0.0%
+
+      Stacked depth, in magnitudes
+        r, median field                    25.16
+        r, 10th percentile                 25.16
+        r, share of exposing              100.0%
+
+      Visits
+        exposures                             48
+        fields never visited                   0
+        nights seen, median field              3
+        nights seen, 10th percentile           3
+        up to date, all fields            100.0%
+        up to date, 10th percentile       100.0%
+
+      Gaps between visits, in nights
+        median                                 1
+        90th percentile                        1
+        longest                                1
+        3 or fewer                        100.0%
+
+      Same-night pairs
+        completed                             19
+        exposures in a pair                79.2%
+        a field's nights with a pair      100.0%
+
+      Group always
+        hours charged                       13.4
+        share of charged time              66.7%
+        r, median field                    25.69
+        r, 10th percentile                 25.69
+        up to date, all fields            100.0%
+        up to date, 10th percentile       100.0%
+        pairs completed                       13
+        last night exposed            2027-01-08
+
+      Group late
+        hours charged                        6.7
+        share of charged time              33.3%
+        r, median field                    25.16
+        r, 10th percentile                 25.16
+        up to date, all fields            100.0%
+        up to date, 10th percentile       100.0%
+        pairs completed                        6
+        last night exposed            2027-01-08
+
+      """)
+  })
+}

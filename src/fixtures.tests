@@ -1,6 +1,7 @@
 // Values that several modules' tests share.
 import random
 import time
+import ./coverage { Coverage, Exposure }
 import ./depth { Filter }
 import ./group { Group, Groups, Hours, Repeats }
 import ./pairs { PairWindow }
@@ -68,6 +69,8 @@ pub fn small_survey() -> Survey {
   }
 }
 
+pub fn repeating(times: Repeats) -> Group { Group { name: "deep", exposures_per_filter: times } }
+
 // Returns a group's `depth_goals`, from each filter's name and magnitude.
 pub fn goals(listed: [(Str, F64)]) -> Map<Text, F64> {
   Map.of(listed, ((filter, magnitude)) => (Text(filter), magnitude))
@@ -104,5 +107,24 @@ pub fn scattered_fields(count: Size, group_count: Size = 1) -> List<Field> {
     ra: (F64(at) * 137.508).floor_mod(360.0),
     dec: ((2.0 * F64(at) + 1.0) / F64(count) - 1.0).asin().to_degrees(),
     group: at % group_count,
+  })
+}
+
+// Records an exposure that needed no move.
+pub fn expose(
+  edit coverage: Coverage,
+  field: Size,
+  start: Second,
+  filter: Size = 0,
+  seconds: Int = 300,
+  effective_seconds: F64 = 300.0,
+) -> Second? {
+  coverage.record(Exposure {
+    field,
+    filter,
+    picked_at: start,
+    start,
+    end: start + seconds,
+    effective_seconds,
   })
 }

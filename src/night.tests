@@ -1,5 +1,5 @@
-import ./fixtures { pachon, small_survey, utc }
-import ./group { Group, Repeats }
+import ./fixtures { goals, pachon, repeating, small_survey, utc }
+import ./group { Group }
 import ./survey { Weights }
 
 // A night at new moon, with the telescope at the zenith and its first filter in place.
@@ -107,8 +107,6 @@ test "an idle telescope looks again after a minute" {
   expect log.entries[0].exposure.picked_at == dusk() + picked_after
 }
 
-fn repeating(times: Repeats) -> Group { Group { name: "deep", exposures_per_filter: times } }
-
 // Both fields are overhead, and the weights always want one that hasn't been seen tonight, or else
 // the first, in g if there's time. A g takes 304 seconds and a z 204, with 120 more for a change.
 fn play_sequences(group: Group, seconds: Int, dome: Str) -> Logbook {
@@ -162,7 +160,7 @@ test "a sequence ends before it would pass its group's hours" {
 }
 
 test "a sequence passes over a filter that reaches its goal" {
-  group = Group { ..repeating(3), depth_goals: Map.of_pairs([(Text("g"), 24.8)]) }
+  group = Group { ..repeating(3), depth_goals: goals([("g", 24.8)]) }
   expect taken(play_sequences(group, 1800, "oooooo")) == "0g 0g 0z 0z 0z 1g"
 }
 

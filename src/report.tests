@@ -1,5 +1,5 @@
-import ./coverage { Coverage, Exposure }
-import ./fixtures { small_survey }
+import ./coverage { Coverage }
+import ./fixtures { expose, small_survey }
 import ./group { Group }
 import ./timesheet { Span, Tally }
 
@@ -23,15 +23,7 @@ fn busy(group_of: [Size] = [0, 0, 0, 0], group_count: Size = 1) -> Outcome {
     (8, 0, 0),
   ] {
     if night != coverage.night { coverage.begin_night(night) }
-    start = night * 86_400 + second
-    _ = coverage.record(Exposure {
-      field,
-      filter: 0,
-      picked_at: start,
-      start,
-      end: start + 300,
-      effective_seconds: 1500.0,
-    })
+    _ = expose(edit coverage, field, night * 86_400 + second, effective_seconds: 1500.0)
   }
 
   tally = Tally { exposing: 1800, moving: 360, changing_filters: 72, idle: 1368, closed: 3600 }

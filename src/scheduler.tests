@@ -1,7 +1,7 @@
 import random
 import ./coverage { Exposure }
 import ./group { Group, Share }
-import ./fixtures { draw_groups, scattered_fields, small_survey }
+import ./fixtures { draw_groups, expose, goals, scattered_fields, small_survey }
 
 fn on_equator(degrees: F64) -> Direction { Direction.of_degrees(degrees, 0.0) }
 
@@ -23,24 +23,13 @@ fn midnight() -> Situation {
 
 fn untouched() -> Coverage { Coverage([0, 0, 0], 1, 2, small_survey().pair_window) }
 
-fn Coverage.expose(edit self, field: Size, start: Second, filter: Size = 0) {
-  _ = @record(Exposure {
-    field,
-    filter,
-    picked_at: start,
-    start,
-    end: start + 300,
-    effective_seconds: 300.0,
-  })
-}
-
 // Field 0 is 40 degrees east of the zenith, field 1 is 10 degrees west, and field 2 is too low.
 fn pick_for(
   weights: Weights,
   now: Situation = midnight(),
   coverage: Coverage = untouched(),
+  survey: Survey = small_survey(),
 ) -> Pick? {
-  survey = small_survey()
   targets = [on_equator(40.0), on_equator(-10.0), on_equator(65.0)]
   Scheduler { survey, weights, targets, rising_counts: [3] }.choose(now, coverage)
 }
@@ -70,16 +59,16 @@ test "moves and filter changes are avoided if they have weight" {
 
 test "evenness prefers the shallow field, and filter_share the neglected filter" {
   var coverage = untouched()
-  coverage.expose(0, 0)
+  _ = expose(edit coverage, 0, 0)
   expect pick_for(Weights { evenness: 1.0 }, coverage: coverage)?.field == 1
   expect pick_for(Weights { filter_share: 1.0 }, coverage: coverage)?.filter == 1
 }
 
 test "revisit prefers the field that has waited longest" {
   var coverage = untouched()
-  coverage.expose(1, 0)
+  _ = expose(edit coverage, 1, 0)
   coverage.begin_night(1)
-  coverage.expose(0, 1000)
+  _ = expose(edit coverage, 0, 1000)
   coverage.begin_night(2)
   expect pick_for(Weights { revisit: 1.0 }, coverage: coverage)?.field == 1
 }
@@ -88,15 +77,15 @@ test "pair prefers a field that's due now, and still will be when its exposure s
   // Field 1 is 9 seconds away.
   (first, field) = each((8800, 1), (8801, 0), (8810, 0), (8930, 0), (6409, 1), (6408, 0))
   var coverage = untouched()
-  coverage.expose(1, first)
+  _ = expose(edit coverage, 1, first)
   pick = pick_for(Weights { pair: 1.0 }, coverage: coverage)
   expect (pick?.field, pick?.filter) == (field, 0)
 }
 
 test "no weight can buy a field that's too low or too near the moon" {
   var coverage = untouched()
-  coverage.expose(1, 7000)
-  coverage.expose(2, 8000)
+  _ = expose(edit coverage, 1, 7000)
+  _ = expose(edit coverage, 2, 8000)
   now = Situation { ..midnight(), sky: Sky { ..midnight().sky, moon: on_equator(-35.0) } }
   expect pick_for(Weights { pair: 1e6 }, now, coverage)?.field == 0
 
@@ -112,13 +101,10 @@ test "an exposure has to end by the deadline" {
 // Field 0 has had one exposure, which reached exactly 24.5 in g, and is due for a pair.
 fn pick_in(group: Group) -> (Size, Size)? {
   survey = Survey { ..small_survey(), groups: [group] }
-  targets = [on_equator(40.0), on_equator(-10.0), on_equator(65.0)]
   var coverage = untouched()
-  coverage.expose(0, 8000)
-  Scheduler { survey, weights: Weights { pair: 1e6 }, targets, rising_counts: [3] }.choose(
-    midnight(),
-    coverage,
-  ).map(pick => (pick.field, pick.filter))
+  _ = expose(edit coverage, 0, 8000)
+  pick = try pick_for(Weights { pair: 1e6 }, midnight(), coverage, survey)
+  (pick.field, pick.filter)
 }
 
 test "no pair can buy a filter that the group doesn't use, or one that's at its goal" {
@@ -126,8 +112,19 @@ test "no pair can buy a filter that the group doesn't use, or one that's at its 
   expect pick_in(Group { name: "a", filters: ["z"] }) == (0, 1)
 
   (goal, expected) = each((24.5001, (0, 0)), (24.5, (1, 0)), (-100.0, (1, 0)))
-  depth_goals = Map.of_pairs([(Text("g"), goal)])
-  expect pick_in(Group { name: "a", filters: ["g"], depth_goals }) == expected
+  expect pick_in(Group { name: "a", filters: ["g"], depth_goals: goals([("g", goal)]) }) == expected
+}
+
+// Records one exposure, which leaves its group this many seconds of its first hour.
+fn Coverage.spend_hour_but(edit self, left: Int, field: Size, filter: Size) {
+  _ = @record(Exposure {
+    field,
+    filter,
+    picked_at: left,
+    start: 3300,
+    end: 3600,
+    effective_seconds: 1.0,
+  })
 }
 
 test "a group takes what fits in its hours, to the second" {
@@ -135,18 +132,8 @@ test "a group takes what fits in its hours, to the second" {
   (left, field) = each((324, 0), (323, 1), (309, 1), (308, none))
   survey = Survey { ..small_survey(), groups: [Group { name: "a", max_hours: 1 }] }
   var coverage = untouched()
-  _ = coverage.record(Exposure {
-    field: 2,
-    filter: 0,
-    picked_at: left,
-    start: 3300,
-    end: 3600,
-    effective_seconds: 1.0,
-  })
-
-  targets = [on_equator(40.0), on_equator(-10.0), on_equator(65.0)]
-  scheduler = Scheduler { survey, weights: Weights {}, targets, rising_counts: [3] }
-  expect scheduler.choose(midnight(), coverage)?.field == field
+  coverage.spend_hour_but(left, field: 2, filter: 0)
+  expect pick_for(Weights {}, midnight(), coverage, survey)?.field == field
 }
 
 test "the largest max_hours limits nothing" {
@@ -264,15 +251,7 @@ test "a group's last seconds buy just what fits in them, at any speed of slew" (
       cost = scheduler.priced(field, filter, now).seconds()
       for left in cost - 1..=cost {
         var coverage = Coverage(List.filled(12, 0), 1, 2, survey.pair_window)
-        _ = coverage.record(Exposure {
-          field,
-          filter,
-          picked_at: left,
-          start: 3300,
-          end: 3600,
-          effective_seconds: 1.0,
-        })
-
+        coverage.spend_hour_but(left, field, filter)
         expect scheduler.choose(now, coverage) == plain_choice(scheduler, now, coverage)
       }
     }
@@ -317,7 +296,7 @@ fn for_drawn_situations(seed: Int, field_count: Size, check: fn(Scheduler, Situa
 
     check(scheduler, now, coverage)
     if scheduler.choose(now, coverage) is some(pick) {
-      coverage.expose(pick.field, time, pick.filter)
+      _ = expose(edit coverage, pick.field, time, pick.filter)
     }
   }
 }

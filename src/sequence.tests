@@ -1,5 +1,4 @@
-import ./fixtures { blue }
-import ./group { Repeats }
+import ./fixtures { blue, goals, repeating }
 
 // Returns the filters of a whole sequence, in a survey with g, r, i and z. One exposure reaches
 // 24.5, two reach 24.88 and three 25.10. The field has had one in each filter of `earlier`.
@@ -16,8 +15,6 @@ fn whole_sequence(group: Group, picked: Str, earlier: Str = "") -> Text {
 
   taken
 }
-
-fn repeating(times: Repeats) -> Group { Group { name: "deep", exposures_per_filter: times } }
 
 test "the picked filter comes first, and then the group's others in the survey's order" {
   expect whole_sequence(Group { ..repeating(2), filters: ["i", "r", "g"] }, "r") == "rrggii"
@@ -40,6 +37,6 @@ test "a filter is passed over once it's at its goal, and the others still get th
     ("z", "zz", "rrrgggiii"),
   )
 
-  group = Group { ..repeating(3), depth_goals: Map.of_pairs([(Text(filter), 24.8)]) }
+  group = Group { ..repeating(3), depth_goals: goals([(filter, 24.8)]) }
   expect whole_sequence(group, "r", earlier) == expected
 }

@@ -1,12 +1,13 @@
 // Values that several modules' tests share.
 import random
 import time
+import ./catalog { Field }
 import ./coverage { Coverage, Exposure }
 import ./depth { Filter }
 import ./group { Group, Groups, Hours, Repeats }
 import ./pairs { PairWindow }
 import ./sky { Second, Site }
-import ./survey { Field, Nights, Strategy, Survey, Weights }
+import ./survey { Nights, Strategy, Survey, Weights }
 import ./telescope { Telescope }
 import ./weather { Climate }
 

@@ -5,10 +5,11 @@ import cli
 import cores
 import io
 import system
+import ./catalog { Field }
 import ./drafts { ForeignFile, Output, draft_of }
 import ./report
 import ./season { Night, Outcome }
-import ./survey { BadInput, Field, Nights, Strategy, Survey }
+import ./survey { BadInput, Nights, Strategy, Survey }
 import ./tables
 import ./visibility { Visibility }
 
@@ -92,7 +93,7 @@ fn play_into_drafts(
 
 fn run(options: Options) {
   plan = read_input(options.survey, text => survey.read_survey(text, options.nights, options.seed))
-  fields = read_input(options.fields, text => survey.read_fields(text, plan.listed_groups()))
+  fields = read_input(options.fields, text => catalog.read_fields(text, plan.listed_groups()))
   nights = season.calendar(plan)
   visible = visibility.of_fields(plan.site, plan.telescope, fields, nights)
   outcomes = if options.out is some(out) {

@@ -2,6 +2,7 @@
 // night.stet and season.stet, which it checks. It shares the parts that they put together, such as
 // the sky, the weather and the scheduler's choice, and each of those has tests of its own.
 import time
+import ./catalog { Field }
 import ./coverage { Coverage, Exposure }
 import ./darkness
 import ./direction { Direction }
@@ -9,7 +10,7 @@ import ./night { Entry }
 import ./scheduler { Pick, Scheduler, Situation }
 import ./season { Outcome }
 import ./sky
-import ./survey { Field, Survey, Weights }
+import ./survey { Survey, Weights }
 import ./timesheet { Tally }
 import ./weather { Weather }
 

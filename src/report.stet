@@ -1,9 +1,10 @@
 // The table that compares strategies, with a column for each.
 import unicode
+import ./catalog { Field }
 import ./coverage { Coverage, FieldRecord }
 import ./depth { Filter }
 import ./season { Night, Outcome }
-import ./survey { Field, Survey }
+import ./survey { Survey }
 import ./timesheet { Activity }
 import ./upkeep { Upkeep }
 import ./visibility { Visibility }

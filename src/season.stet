@@ -1,12 +1,13 @@
 // Plays all of a survey's nights under one strategy.
 import time
+import ./catalog { Field }
 import ./coverage { Coverage, Visit }
 import ./darkness
 import ./direction { Direction }
 import ./night { Entry, Mount }
 import ./scheduler { Scheduler }
 import ./sky { Second }
-import ./survey { Field, Strategy, Survey }
+import ./survey { Strategy, Survey }
 import ./timesheet { Span, Tally }
 import ./weather { Weather }
 

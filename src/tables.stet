@@ -1,11 +1,12 @@
 // The CSV files that hold the detail behind the report.
 import csv
 import time
+import ./catalog { Field }
 import ./night { Entry }
 import ./report
 import ./season { Night, Outcome }
 import ./sky { Second }
-import ./survey { Field, Survey }
+import ./survey { Survey }
 import ./timesheet { Activity }
 import ./upkeep
 import ./visibility { Visibility }

@@ -1,9 +1,9 @@
 // Finds the nights when each field is up: at or above the altitude limit at some second of the
 // darkness. Nothing here knows of the weather, the moon or a strategy.
+import ./catalog { Field }
 import ./direction { Direction }
 import ./season { Night }
 import ./sky { Site }
-import ./survey { Field }
 import ./telescope { Telescope }
 import ./timesheet { Span }
 

@@ -72,7 +72,25 @@ test "a mistake in the fields' groups is named, and is ignored if the survey has
   expect read_fields(text).all(field => field.group == 0)
 }
 
-// The groups are read in a second pass, which has to find the same rows as the first.
+test "the header is judged first, then the rows, then the names and then the groups" {
+  (text, problem) = each(
+    ("ra,ra,dec,group,group\n", "two columns are named ra"),
+    (
+      "\nnom,ra,dec,group\na,x,2,wide\n",
+      "name: there's no column with this name (no field matches 'nom' or 'group'), on line 2",
+    ),
+    ("\n\n\n", "name: there's no column with this name, on line 3"),
+    ("name,ra,dec,group,group\n", "there are no fields"),
+    ("name,ra,dec,group\na,1,2,other\nb,x,2,deep\n", "ra: must be a number, on line 3"),
+    ("name,ra,dec,group\na,1,2,\nb,1,2,\"deep\n", "a quote isn't closed, on line 3"),
+    ("name,ra,dec\na,1,2\na,3,4\n", "two fields are named a"),
+    ("name,ra,dec,group,group\na,1,2,,\n", "two columns are named group"),
+    ("name,ra,dec,group\na,1,2,other\nb,1,2,\n", "field a is in the unknown group other"),
+  )
+
+  expect problem_in_fields(text, wide_and_deep()) == problem
+}
+
 test "a damaged table of fields is refused, or each field has its own row's group" {
   marks = ["", "\n", "\r", ",", " ", `"`, "\u{feff}", "x"]
   whole = "group,name,ra,dec,notes\ndeep,d,1,2,\nwide,w,3,4,\n"

@@ -1,5 +1,6 @@
 // The fields, and the CSV file that lists them.
 import csv
+import ./direction { Direction }
 import ./group { Group }
 import ./sky { Latitude }
 import ./survey { BadInput }
@@ -11,6 +12,11 @@ pub type FieldName = Text where not it.is_blank(), "can't be blank"
 pub data Field { name: FieldName, ra: RightAscension, dec: Latitude, group: Size = 0 }
 
 pub Field is csv.Csv { skip group }
+
+// These are for J2000, so they have to be precessed to a night's date.
+pub fn directions(fields: [Field]) -> List<Direction> {
+  fields.map(field => Direction.of_degrees(field.ra, field.dec))
+}
 
 // A field, and its cell in the `group` column, which is empty if there's no such column.
 data Row { field: Field, group_name: Text }

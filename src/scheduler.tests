@@ -1,4 +1,5 @@
 import random
+import ./catalog
 import ./coverage { Exposure }
 import ./group { Group, Share }
 import ./fixtures { draw_groups, expose, goals, scattered_fields, small_survey }
@@ -242,7 +243,7 @@ test "a group's last seconds buy just what fits in them, at any speed of slew" (
   survey.groups = [Group { name: "a", max_hours: 1 }]
   survey.telescope.slew_degrees_per_second = F64(10).pow(4.0 * rng.float() - 1.0)
   survey.telescope.min_altitude = 0.0
-  targets = scattered_fields(12).map(field => Direction.of_degrees(field.ra, field.dec))
+  targets = catalog.directions(scattered_fields(12))
   scheduler = Scheduler { survey, weights: fixtures.balanced, targets, rising_counts: [12] }
   pointing = if is_on_a_field { targets[rng.below(12)] } else { on_equator(360.0 * rng.float()) }
   now = Situation { ..midnight(), pointing, filter: rng.below(2) }
@@ -267,7 +268,7 @@ fn for_drawn_situations(seed: Int, field_count: Size, check: fn(Scheduler, Situa
   survey.groups = draw_groups(edit rng)
   group_count = survey.played_groups().size
   fields = scattered_fields(field_count, group_count)
-  targets = fields.map(field => Direction.of_degrees(field.ra, field.dec))
+  targets = catalog.directions(fields)
   weights = Weights {
     depth: draw_weight(edit rng),
     evenness: draw_weight(edit rng),

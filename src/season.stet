@@ -3,12 +3,12 @@ import time
 import ./catalog { Field }
 import ./coverage { Coverage, Visit }
 import ./darkness
-import ./direction { Direction }
 import ./night { Entry, Mount }
 import ./scheduler { Scheduler }
 import ./sky { Second }
 import ./survey { Strategy, Survey }
 import ./timesheet { Span, Tally }
+import ./visibility
 import ./weather { Weather }
 
 // `noon` is the one before the night, and `dark` has the spans of darkness up to the next.
@@ -28,28 +28,6 @@ pub fn calendar(survey: Survey) -> List<Night> {
     noon = darkness.noon_of(survey.site, date)
     Night { date, noon, dark: darkness.dark_spans(survey.site, noon, survey.night_sun_altitude) }
   })
-}
-
-// Returns the positions of the fields that ever get above the altitude limit, even by day, which
-// `evenness` averages over. Precession can carry a field across the limit during the season, so
-// this looks at every night.
-pub fn rising_fields(survey: Survey, fields: [Field], nights: [Night]) -> List<Size> {
-  catalog = fields.map(field => Direction.of_degrees(field.ra, field.dec))
-  limit = survey.telescope.min_altitude.to_radians().sin()
-  var rises = List.filled(fields.size, false)
-  for tonight in nights {
-    zenith = survey.site.zenith_at(tonight.noon)
-    for at, target in sky.precessed(catalog, tonight.noon) {
-      if sky.highest_sine(target, zenith) >= limit { rises[at] = true }
-    }
-  }
-
-  var rising = List<Size>()
-  for at, does_rise in rises {
-    if does_rise { rising.push(at) }
-  }
-
-  rising
 }
 
 pub data Outcome { strategy: Text, tally: Tally, coverage: Coverage }
@@ -101,15 +79,10 @@ pub fn play<E>(
         == result.tally.moving + result.tally.changing_filters + result.tally.exposing
   }
 
-  // A night keeps each group's terms, so those have to be the survey's, for the fields' own groups.
+  // A night keeps to its scheduler's limits and its groups' terms, so those have to be the survey's
+  // own, at its own site, and for the fields' own groups.
   claim before night.play(given, _, _, _, so_far) {
     identical(given.survey, survey) and so_far.group_of == fields.map(field => field.group)
-  }
-
-  // A night keeps to its scheduler's limits, so those have to be the survey's own, at its own site.
-  claim before night.play(given, _, _, _, _) {
-    identical(given.survey.telescope, survey.telescope)
-      and identical(given.survey.site, survey.site)
   }
 
   // What's passed on, which fills the table of exposures, is that history: each exposure once, in
@@ -123,9 +96,12 @@ pub fn play<E>(
     every pass_on(_, earlier, _) returned _ { earlier.exposure.start < entry.exposure.start }
   }
 
-  catalog = fields.map(field => Direction.of_degrees(field.ra, field.dec))
+  directions = catalog.directions(fields)
   var rising_counts = List.filled(survey.played_groups().size, Size(0))
-  for field in rising_fields(survey, fields, nights) { rising_counts[fields[field].group] += 1 }
+  for field in visibility.rising_fields(survey, fields, nights) {
+    rising_counts[fields[field].group] += 1
+  }
+
   began = nights[0].noon
   var mount = Mount { pointing: survey.site.zenith_at(began), stopped_at: began, filter: 0 }
   var weather = Weather(survey.weather, survey.seed), tally = Tally {}
@@ -145,7 +121,7 @@ pub fn play<E>(
     invariant tally.moving + tally.changing_filters + tally.exposing
       == coverage.groups.sum(group => group.charged_seconds)
 
-    targets = sky.precessed(catalog, tonight.noon)
+    targets = sky.precessed(directions, tonight.noon)
     scheduler = Scheduler { survey, weights: strategy.weights, targets, rising_counts }
     day = weather.next_day(tonight.noon, tonight.date.month)
     coverage.begin_night(number)

@@ -2,6 +2,7 @@
 import random
 import ./coverage { Exposure }
 import ./depth { Filter }
+import ./direction { Direction }
 import ./fixtures { balanced, draw_groups, scattered_fields, small_survey }
 import ./group { Group }
 import ./numbers { Fraction }
@@ -10,7 +11,6 @@ import ./plain_season { Played }
 import ./sky { Site }
 import ./survey { Weights }
 import ./telescope { Telescope }
-import ./visibility
 import ./weather { Climate, Monthly }
 
 fn played(survey: Survey, fields: [Field], weights: Weights) -> Played {
@@ -282,22 +282,6 @@ test "strategies share their weather, and a season repeats exactly" {
   expect first.entries == played(small_survey(), fields, balanced).entries
 }
 
-test "a field that's high enough for only part of the season isn't left out" {
-  // The limit is at a declination of 29.76. Precession takes the first field below that during
-  // 2028, and the second above it.
-  survey = Survey { ..small_survey(), nights: 1096 }
-  fields = [(180.0, 29.92), (0.0, 29.6), (180.0, 29.94)].map(((ra, dec)) => Field {
-    name: "edge",
-    ra,
-    dec,
-  })
-
-  nights = calendar(survey)
-  expect rising_fields(survey, fields, nights[..1]) == [1]
-  expect rising_fields(survey, fields, nights[1095..]) == [0]
-  expect rising_fields(survey, fields, nights) == [0, 1]
-}
-
 test "a field that's exactly at the limit is up, since rounding may let it be exposed" {
   // At the pole an altitude is a declination, and on this date there's no precession.
   survey = Survey {
@@ -358,15 +342,6 @@ test "fields that are always too low change nothing about the others" (
     expect among.entries[at]
       == (date, Entry { ..entry, exposure: Exposure { ..entry.exposure, field } })
   }
-}
-
-test "a field that's up only by day still counts in the average that evenness uses" {
-  survey = Survey { ..small_survey(), nights: 2 }
-  fields = [Field { name: "day", ra: 290.0, dec: -20.0 }]
-  nights = calendar(survey)
-  expect visibility.ever_up(visibility.of_fields(survey.site, survey.telescope, fields, nights))
-    .is_empty()
-  expect rising_fields(survey, fields, nights) == [0]
 }
 
 test "a night is closed as often as the month of its evening says" {

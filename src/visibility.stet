@@ -1,9 +1,14 @@
-// Finds the nights when each field is up: at or above the altitude limit at some second of the
-// darkness. Nothing here knows of the weather, the moon or a strategy.
+// Finds when each field is at or above the altitude limit. Nothing here knows of the weather, the
+// moon or a strategy. There are two questions:
+// - A field is *up* on a night if it's that high at some second of the darkness. The report judges
+//   fields on those nights, and the scheduler never sees them.
+// - A field *rises* if it's ever that high during the season, even if only by day. `evenness`
+//   averages over those fields.
 import ./catalog { Field }
 import ./direction { Direction }
 import ./season { Night }
 import ./sky { Site }
+import ./survey { Survey }
 import ./telescope { Telescope }
 import ./timesheet { Span }
 
@@ -16,10 +21,10 @@ pub fn of_fields(
   fields: [Field],
   nights: [Night],
 ) -> List<Visibility> {
-  catalog = fields.map(field => Direction.of_degrees(field.ra, field.dec))
+  directions = catalog.directions(fields)
   var is_up = List.filled(fields.size, List.filled(nights.size, false))
   for number, tonight in nights {
-    targets = sky.precessed(catalog, tonight.noon)
+    targets = sky.precessed(directions, tonight.noon)
     for span in tonight.dark {
       if span.seconds() == 0 { continue }
       sweep = Sweep(site, span, scope.lowest_sine())
@@ -34,9 +39,29 @@ pub fn of_fields(
 
 // Returns the positions of the fields that are up on some night.
 pub fn ever_up(visible: [Visibility]) -> List<Size> {
+  positions_where(visible.map(is_up => is_up.has(true)))
+}
+
+// Returns the positions of the fields that rise. Precession can carry a field across the limit
+// during the season, so this looks at every night.
+pub fn rising_fields(survey: Survey, fields: [Field], nights: [Night]) -> List<Size> {
+  directions = catalog.directions(fields)
+  limit = survey.telescope.min_altitude.to_radians().sin()
+  var rises = List.filled(fields.size, false)
+  for tonight in nights {
+    zenith = survey.site.zenith_at(tonight.noon)
+    for at, target in sky.precessed(directions, tonight.noon) {
+      if sky.highest_sine(target, zenith) >= limit { rises[at] = true }
+    }
+  }
+
+  positions_where(rises)
+}
+
+fn positions_where(flags: [Bool]) -> List<Size> {
   var positions = List<Size>()
-  for at, is_up in visible {
-    if is_up.has(true) { positions.push(at) }
+  for at, flag in flags {
+    if flag { positions.push(at) }
   }
 
   positions

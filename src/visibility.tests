@@ -1,7 +1,6 @@
 import time
 import ./fixtures { pachon, scattered_fields, scope, small_survey, utc }
 import ./sky { Second }
-import ./survey { Survey }
 
 // The rule as it's worded, a second at a time.
 fn watched(site: Site, limit: F64, fields: [Field], nights: [Night]) -> List<Visibility> {
@@ -79,4 +78,28 @@ test "a field gets a second chance in 24 hours of darkness" {
   // It's overhead again 86,164.09 seconds later.
   expect not is_up_briefly(100.5, [(0, 86_000)])
   expect is_up_briefly(100.5, [(0, 86_400)])
+}
+
+test "a field that's high enough for only part of the season isn't left out" {
+  // The limit is at a declination of 29.76. Precession takes the first field below that during
+  // 2028, and the second above it.
+  survey = Survey { ..small_survey(), nights: 1096 }
+  fields = [(180.0, 29.92), (0.0, 29.6), (180.0, 29.94)].map(((ra, dec)) => Field {
+    name: "edge",
+    ra,
+    dec,
+  })
+
+  nights = season.calendar(survey)
+  expect rising_fields(survey, fields, nights[..1]) == [1]
+  expect rising_fields(survey, fields, nights[1095..]) == [0]
+  expect rising_fields(survey, fields, nights) == [0, 1]
+}
+
+test "a field that's up only by day still counts in the average that evenness uses" {
+  survey = Survey { ..small_survey(), nights: 2 }
+  fields = [Field { name: "day", ra: 290.0, dec: -20.0 }]
+  nights = season.calendar(survey)
+  expect ever_up(of_fields(survey.site, survey.telescope, fields, nights)).is_empty()
+  expect rising_fields(survey, fields, nights) == [0]
 }

@@ -8,8 +8,11 @@ pub data Output { name: Text, beginnings: List<Text> }
 // A file that has an output's name, but isn't a version of it.
 pub data ForeignFile { path: Text }
 
-// The name of the hidden file that a new version is written to first.
-pub fn draft_of(name: Str) -> Text { ".{name}.draft" }
+// Returns the hidden file that an output's new version is written to first.
+pub fn draft_in(folder: Path, output: Output) -> Path {
+  name = ".{output.name}.draft"
+  "{folder}/{name}"
+}
 
 // `write_drafts` has to save the draft of each output. The old files stay until it has succeeded.
 // After a failure or a kill some files may be missing, but the first is there only if they all are.
@@ -19,12 +22,11 @@ pub fn replace_together<T: Owned>(
   outputs: [Output],
   write_drafts: fn(Path) -> T fails io.Error,
 ) -> T {
-  names = outputs.map(output => output.name)
   io.make_folders(folder)
   _lock = io.lock("{folder}/")
   refuse_foreign_files(folder, outputs)
   written = {
-    for name in names { begin_draft(folder, name) }
+    for output in outputs { begin_draft(folder, output) }
     drafted = write_drafts(folder)
 
     // That can take minutes, and the lock doesn't stop the user from saving a file meanwhile.
@@ -32,15 +34,18 @@ pub fn replace_together<T: Owned>(
     drafted
   } catch e {
     // The first failure is the one to report, and the next run removes any draft that's left.
-    for name in names {
-      io.remove("{folder}/{draft_of(name)}") catch _ {}
+    for output in outputs {
+      io.remove(draft_in(folder, output)) catch _ {}
     }
 
     fail e
   }
 
-  for name in names { io.remove("{folder}/{name}") }
-  for name in reverse names { io.rename("{folder}/{draft_of(name)}", "{folder}/{name}") }
+  for output in outputs { io.remove("{folder}/{output.name}") }
+  for output in reverse outputs {
+    io.rename(draft_in(folder, output), "{folder}/{output.name}")
+  }
+
   written
 }
 
@@ -59,8 +64,8 @@ fn refuse_foreign_files(folder: Path, outputs: [Output]) {
 }
 
 // Starts a draft with the old file's permissions, which saving it will keep.
-fn begin_draft(folder: Path, name: Str) {
-  draft: Path = "{folder}/{draft_of(name)}"
+fn begin_draft(folder: Path, output: Output) {
+  draft = draft_in(folder, output)
   io.remove(draft, durable: false)
-  io.stage("{folder}/{name}", [], at: draft, durable: false)
+  io.stage("{folder}/{output.name}", [], at: draft, durable: false)
 }

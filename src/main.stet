@@ -6,10 +6,10 @@ import cores
 import io
 import system
 import ./catalog { Field }
-import ./drafts { ForeignFile, Output, draft_of }
+import ./drafts { ForeignFile, draft_in }
 import ./report
 import ./season { Night, Outcome }
-import ./survey { BadInput, Nights, Strategy, Survey }
+import ./survey { BadInput, Nights, Survey }
 import ./tables
 import ./visibility { Visibility }
 
@@ -35,28 +35,10 @@ fn read_input<T: Owned>(file: cli.File, parse: fn(Str) -> T fails BadInput) -> T
   parse(text) catch e { fail Failure.bad_input("{file.text()}: {e.message}") }
 }
 
-const time_file = "time.csv"
-
-fn exposures_file(strategy: Strategy) -> Text { "{strategy.name}-exposures.csv" }
-
-fn fields_file(strategy: Strategy) -> Text { "{strategy.name}-fields.csv" }
-
-// The seconds come first, so their table is there only if all the others are.
-fn table_files(plan: Survey) -> List<Output> {
-  var outputs: List<Output> = [Output { name: time_file, beginnings: tables.time_beginnings }]
-  for strategy in plan.strategies {
-    outputs.push(Output { name: exposures_file(strategy), beginnings: tables.exposures_beginnings })
-    outputs.push(Output { name: fields_file(strategy), beginnings: tables.fields_beginnings })
-  }
-
-  outputs
-}
-
 fn refuse_to_overwrite(input: cli.File, folder: Path, plan: Survey) {
-  for output in table_files(plan) {
-    name = output.name
-    if io.is_same_file(input.path(), "{folder}/{name}")
-        or io.is_same_file(input.path(), "{folder}/{draft_of(name)}") {
+  for output in tables.outputs(plan) {
+    if io.is_same_file(input.path(), "{folder}/{output.name}")
+        or io.is_same_file(input.path(), draft_in(folder, output)) {
       fail Failure.bad_input("{input.text()}: --out would overwrite this input")
     }
   }
@@ -72,8 +54,8 @@ fn play_into_drafts(
 ) -> List<Outcome> {
   outcomes = cores.map(plan.strategies, strategy => {
     var played: Outcome? = none
-    io.save_with("{folder}/{draft_of(exposures_file(strategy))}", add => {
-      add(tables.exposures_header)
+    io.save_with(draft_in(folder, tables.exposures_output(strategy)), add => {
+      add(tables.exposures_header())
       played = season.play(plan, fields, nights, strategy, (date, entry) => {
         add(tables.exposure_row(plan, fields, date, entry))
       })
@@ -81,13 +63,16 @@ fn play_into_drafts(
 
     outcome = played else panic("the save succeeded, so the season was played")
     io.save(
-      "{folder}/{draft_of(fields_file(strategy))}",
+      draft_in(folder, tables.fields_output(strategy)),
       tables.by_field(plan, fields, visible, outcome),
     )
     outcome
   })
 
-  io.save("{folder}/{draft_of(time_file)}", tables.seconds_by_strategy(plan, nights, outcomes))
+  io.save(
+    draft_in(folder, tables.time_output()),
+    tables.seconds_by_strategy(plan, nights, outcomes),
+  )
   outcomes
 }
 
@@ -100,7 +85,7 @@ fn run(options: Options) {
     {
       refuse_to_overwrite(options.survey, out.path(), plan)
       refuse_to_overwrite(options.fields, out.path(), plan)
-      drafts.replace_together(out.path(), table_files(plan), folder => {
+      drafts.replace_together(out.path(), tables.outputs(plan), folder => {
         play_into_drafts(folder, plan, fields, nights, visible)
       })
     } catch e {

@@ -24,7 +24,7 @@ test "each of an exposure's values is under its own heading" {
     Field { name: "other", ra: 0.0, dec: 0.0 },
     Field { name: "M 83, east", ra: 204.3, dec: -29.9 },
   ]
-  rows = csv.rows(exposures_header + exposure_row(survey, fields, survey.first_night, entry), ',')
+  rows = csv.rows(exposures_header() + exposure_row(survey, fields, survey.first_night, entry), ',')
   expect rows.size == 2 and rows[0].size == rows[1].size
   expect List.filled_by(rows[0].size, at => "{rows[0][at]}: {rows[1][at]}") == [
     "night: 2027-01-10",

@@ -90,7 +90,7 @@ test "--out replaces old tables and empty files, and leaves other names alone" w
       "field,group,ra,dec,exposures,nights,median_gap,longest_gap,"
         + "pairs,nights_up,nights_up_to_date,depth_g\nx,all,10,-20,0,0,,,0,0,0,\n",
     )
-    write_file("run/deep-exposures.csv", tables.exposures_header)
+    write_file("run/deep-exposures.csv", tables.exposures_header())
     write_file("run/cadence-fields.csv", "")
     write_file("run/wide-fields.csv", catalog)
     expect play(deep_and_cadence(), two_fields, "--out run") == printed("""

@@ -53,37 +53,6 @@ pub type Groups = List<Group> where not it.is_empty(), "must list one or more"
 // A survey that lists no groups is played as if all its fields were in one, with no terms.
 pub const undivided: List<Group> = [Group { name: "all" }]
 
-// Returns the hours that each group is due, less those that it's been charged. Those for which
-// `counts` is false are left out, with their shares and their seconds.
-pub fn hours_behind_shares(groups: [Group], charged_seconds: [Int], counts: [Bool]) -> List<F64> {
-  shares = List.filled_by(groups.size, at => if counts[at] { F64(groups[at].share) } else { 0.0 })
-  charges = List.filled_by(groups.size, at => if counts[at] { charged_seconds[at] } else { 0 })
-
-  // Huge shares would overflow, and a power of two scales them without rounding.
-  scale = if shares.any(share => share > 1e150) { F64(2).powi(-512) } else { 1.0 }
-  all_shares = shares.sum(share => share * scale)
-  all_seconds = F64(charges.sum())
-
-  // With whole shares, only the division rounds, so groups that are equally behind are tied.
-  List.filled_by(groups.size, at => {
-    behind = shares[at] * scale * all_seconds - all_shares * F64(charges[at])
-    behind / (all_shares * 3600.0)
-  })
-}
-
-// What's due doesn't depend on anything about a group that doesn't count.
-pub proof fn uncounted_is_ignored(a: [Group], b: [Group], charged: [Int], counts: [Bool]) {
-  require a.size == b.size == charged.size == counts.size
-  require every at in 0..counts.size {
-    if counts[at] { identical(a[at].share, b[at].share) }
-  }
-
-  claim if hours_behind_shares(a, charged, counts) returns first
-      and hours_behind_shares(b, charged, counts) returns second {
-    identical(first, second)
-  }
-}
-
 // Refuses what's wrong with a survey's groups, beyond the types of their settings.
 pub fn check(groups: [Group], filters: [Filter]) {
   var names = Set<Text>()

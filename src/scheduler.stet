@@ -3,8 +3,8 @@
 import ./coverage { Coverage, FieldRecord }
 import ./depth { ExposureSeconds, QualityCeiling }
 import ./direction { Direction }
-import ./group { hours_behind_shares }
 import ./sequence { Step }
+import ./shares
 import ./sky { Second, Sky }
 import ./survey { Survey, Weights }
 import ./weather { Conditions }
@@ -382,34 +382,17 @@ fn GroupOutlook.urgency(self, record: FieldRecord, night: Int) -> F64 {
 }
 
 // Fills in each `share_score`. Only the groups that can be taken now count toward the shares.
-fn Scheduler.score_shares(self, edit groups: [GroupOutlook], counts: [Bool], coverage: Coverage) {
-  charges = coverage.groups.map(record => record.charged_seconds)
-  groups_behind = hours_behind_shares(@survey.played_groups(), charges, counts)
-  filters_behind = @hours_behind_in_filters(counts, coverage)
+fn Scheduler.score_shares(
+  self,
+  edit groups: [GroupOutlook],
+  is_takeable: [Bool],
+  coverage: Coverage,
+) {
+  behind = shares.hours_behind(@survey, coverage, is_takeable)
   for number, edit group in groups {
     for edit outlook in group.filters {
-      outlook.share_score = @weights.filter_share * filters_behind[outlook.filter]
-        + @weights.group_share * groups_behind[number]
+      outlook.share_score = @weights.filter_share * behind.filters[outlook.filter]
+        + @weights.group_share * behind.groups[number]
     }
   }
-}
-
-// Returns how far each filter's exposing time is short of its share. A filter counts if a counting
-// group uses it, even if that group can't be taken in it now.
-fn Scheduler.hours_behind_in_filters(self, counts: [Bool], coverage: Coverage) -> List<F64> {
-  var all_shares = 0.0, all_seconds = 0
-  for at, filter in @survey.filters {
-    for number, group in @survey.played_groups() {
-      if counts[number] and group.uses_filter(filter.name) {
-        all_shares += filter.share
-        all_seconds += coverage.filters[at].exposing_seconds
-        break
-      }
-    }
-  }
-
-  List.filled_by(@survey.filters.size, at => {
-    due = @survey.filters[at].share / all_shares * F64(all_seconds)
-    (due - F64(coverage.filters[at].exposing_seconds)) / 3600.0
-  })
 }

@@ -168,8 +168,7 @@ fn Scheduler.carry_on(self, previous: Step, now: Situation, coverage: Coverage) 
   group = @survey.played_groups()[coverage.group_of[previous.field]]
   stacks = coverage.fields[previous.field].effective_seconds
   step = try previous.next(group, @survey.filters, stacks)
-  pick = @priced(step.field, step.filter, now)
-  if @allows(pick, now) and @is_within_terms(pick, coverage) { (pick, step) } else { none }
+  (try @allowed_pick(step.field, step.filter, now, coverage), step)
 }
 
 // Returns none if no field can be taken now. A tie goes to the first field, and then the first
@@ -215,8 +214,8 @@ pub fn Scheduler.choose(self, now: Situation, coverage: Coverage) -> Pick? {
       least_move_seconds: @survey.telescope.least_move_seconds(now.pointing, target),
     }
 
-    // Don't merge these loops. The compiler hoists the trigonometry of `assess` out of the second,
-    // so it would then be done for every field.
+    // Don't merge these loops. The compiler hoists the trigonometry of `allowed_pick` out of the
+    // second, so it would then be done for every field.
     var has_hope = false
     for outlook in group.filters {
       if score(@weights, prospect.hoped(outlook)) > best_score
@@ -230,10 +229,9 @@ pub fn Scheduler.choose(self, now: Situation, coverage: Coverage) -> Pick? {
       hoped = prospect.hoped(outlook)
       if score(@weights, hoped) <= best_score { continue }
 
-      (pick, real_score) = @assess(field, outlook.filter, hoped, now, record) else continue
-      if real_score > best_score and @is_within_terms(pick, coverage) {
-        (best, best_score) = (pick, real_score)
-      }
+      pick = @allowed_pick(field, outlook.filter, now, coverage) else continue
+      real_score = score(@weights, @real_merits(pick, hoped, now, record))
+      if real_score > best_score { (best, best_score) = (pick, real_score) }
     }
   }
 
@@ -267,7 +265,10 @@ fn Scheduler.takeable_groups(
         and coverage.fields[field].effective_seconds[outlook.filter] <= outlook.ample_depth
     })
 
-    if has_hope and filters.any(outlook => @may_take(field, outlook.filter, now, coverage)) {
+    if has_hope
+        and filters.any(
+          outlook => @allowed_pick(field, outlook.filter, now, coverage) is not none
+        ) {
       is_takeable[number] = true
       unsettled -= 1
     }
@@ -276,34 +277,37 @@ fn Scheduler.takeable_groups(
   is_takeable
 }
 
-fn Scheduler.may_take(self, field: Size, filter: Size, now: Situation, coverage: Coverage) -> Bool {
-  pick = @priced(field, filter, now)
-  @allows(pick, now) and @is_within_terms(pick, coverage)
-}
-
 // A field is surely too low if the sine of its altitude is less than this.
 fn Scheduler.too_low(self) -> F64 { @survey.telescope.min_altitude.to_radians().sin() - 1e-9 }
 
-// Returns a candidate's pick and its real score, or none if the telescope may not take it.
-fn Scheduler.assess(
+// Replaces the merits that were only hoped for.
+fn Scheduler.real_merits(
   self,
-  field: Size,
-  filter: Size,
+  pick: Pick,
   hoped: Merits,
   now: Situation,
   record: FieldRecord,
-) -> (Pick, F64)? {
-  pick = @priced(field, filter, now)
-  if not @allows(pick, now) { return none }
+) -> Merits {
   start = now.sky.time + pick.move_seconds + pick.change_seconds
-  merits = Merits {
+  Merits {
     ..hoped,
-    quality: @survey.filters[filter].quality(@targets[field], now.sky, now.conditions),
+    quality: @survey.filters[pick.filter].quality(@targets[pick.field], now.sky, now.conditions),
     completes_pair: hoped.completes_pair and record.tonight.is_due(start),
     move_seconds: F64(pick.move_seconds),
   }
+}
 
-  (pick, score(@weights, merits))
+// Returns the exposure and its price, or none if it may not be taken now. This is the whole rule,
+// for the weights and for sequences alike.
+inline fn Scheduler.allowed_pick(
+  self,
+  field: Size,
+  filter: Size,
+  now: Situation,
+  coverage: Coverage,
+) -> Pick? {
+  pick = @priced(field, filter, now)
+  if @allows(pick, now) and @is_within_terms(pick, coverage) { pick } else { none }
 }
 
 // This, `may_follow` and `lowest_altitude` are inline to keep them in the search's loop, which is

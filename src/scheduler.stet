@@ -4,7 +4,7 @@ import ./coverage { Coverage, FieldRecord }
 import ./depth { ExposureSeconds, QualityCeiling }
 import ./direction { Direction }
 import ./sequence { Step }
-import ./shares
+import ./shares { HoursBehind }
 import ./sky { Second, Sky }
 import ./survey { Survey, Weights }
 import ./weather { Conditions }
@@ -46,17 +46,22 @@ data Merits {
   shallowness: F64,
   urgency: F64,
   completes_pair: Bool,
-  share_score: F64,
+  filter_hours_behind: F64,
+  group_hours_behind: F64,
   move_seconds: F64,
   change_seconds: F64,
 }
 
+// Rounding settles ties, so regrouping this sum would change seasons.
 fn score(weights: Weights, merits: Merits) -> F64 {
   weights.depth * merits.quality
     + weights.evenness * merits.shallowness
     + weights.revisit * merits.urgency
     + weights.pair * F64(Int(merits.completes_pair))
-    + merits.share_score
+    + (
+      weights.filter_share * merits.filter_hours_behind
+        + weights.group_share * merits.group_hours_behind
+    )
     - weights.move / 60.0 * merits.move_seconds
     - weights.filter_change / 60.0 * merits.change_seconds
 }
@@ -68,7 +73,6 @@ data FilterOutlook {
   ample_depth: F64,    // In effective seconds. A field with more is surely at its goal.
   average_depth: F64,  // In the same unit, of the group's fields that rise.
   exposure_seconds: F64,
-  share_score: F64 = 0.0,  // The terms of `filter_share` and `group_share`, already weighted.
   change_seconds: F64,
   reach_cosine: F64,  // There's no time to slew to a field whose cosine from the pointing is less.
 }
@@ -84,17 +88,19 @@ data FieldOutlook {
   depths: [F64],
   urgency: F64,
   is_pair_due: Bool,
+  group_hours_behind: F64,
   least_move_seconds: F64,
 }
 
 // Returns merits that are cheap to work out, and no worse than a candidate's real ones.
-inline fn FieldOutlook.hoped(self, outlook: FilterOutlook) -> Merits {
+inline fn FieldOutlook.hoped(self, outlook: FilterOutlook, behind: HoursBehind) -> Merits {
   Merits {
     quality: outlook.ceiling.at(@airmass_ratio, @moon_cosine),
     shallowness: outlook.shallowness(@depths[outlook.filter]),
     urgency: @urgency,
     completes_pair: @is_pair_due,
-    share_score: outlook.share_score,
+    filter_hours_behind: behind.filters[outlook.filter],
+    group_hours_behind: @group_hours_behind,
     move_seconds: @least_move_seconds,
     change_seconds: outlook.change_seconds,
   }
@@ -188,11 +194,11 @@ pub fn Scheduler.choose(self, now: Situation, coverage: Coverage) -> Pick? {
     )
   }
 
-  var groups = @outlooks(now, coverage)
+  groups = @outlooks(now, coverage)
   is_takeable = @takeable_groups(groups, now, coverage)
   if not is_takeable.has(true) { return none }
 
-  @score_shares(edit groups, is_takeable, coverage)
+  behind = shares.hours_behind(@survey, coverage, is_takeable)
   too_low = @too_low()
   var best: Pick? = none, best_score = -F64.infinity()
   for field, target in @targets {
@@ -211,6 +217,7 @@ pub fn Scheduler.choose(self, now: Situation, coverage: Coverage) -> Pick? {
       urgency: group.urgency(record, coverage.night),
       // A pair has to be due already, or a needless filter change would be a way to wait for it.
       is_pair_due: record.tonight.is_due(now.sky.time),
+      group_hours_behind: behind.groups[number],
       least_move_seconds: @survey.telescope.least_move_seconds(now.pointing, target),
     }
 
@@ -218,7 +225,7 @@ pub fn Scheduler.choose(self, now: Situation, coverage: Coverage) -> Pick? {
     // second, so it would then be done for every field.
     var has_hope = false
     for outlook in group.filters {
-      if score(@weights, prospect.hoped(outlook)) > best_score
+      if score(@weights, prospect.hoped(outlook, behind)) > best_score
           and prospect.depths[outlook.filter] <= outlook.ample_depth {
         has_hope = true
       }
@@ -226,7 +233,7 @@ pub fn Scheduler.choose(self, now: Situation, coverage: Coverage) -> Pick? {
 
     if not has_hope { continue }
     for outlook in group.filters {
-      hoped = prospect.hoped(outlook)
+      hoped = prospect.hoped(outlook, behind)
       if score(@weights, hoped) <= best_score { continue }
 
       pick = @allowed_pick(field, outlook.filter, now, coverage) else continue
@@ -383,20 +390,4 @@ fn FilterOutlook.shallowness(self, own_depth: F64) -> F64 {
 fn GroupOutlook.urgency(self, record: FieldRecord, night: Int) -> F64 {
   last = record.nights.last() else return max_urgency
   min(F64(night - last) / @revisit_nights, max_urgency)
-}
-
-// Fills in each `share_score`. Only the groups that can be taken now count toward the shares.
-fn Scheduler.score_shares(
-  self,
-  edit groups: [GroupOutlook],
-  is_takeable: [Bool],
-  coverage: Coverage,
-) {
-  behind = shares.hours_behind(@survey, coverage, is_takeable)
-  for number, edit group in groups {
-    for edit outlook in group.filters {
-      outlook.share_score = @weights.filter_share * behind.filters[outlook.filter]
-        + @weights.group_share * behind.groups[number]
-    }
-  }
 }

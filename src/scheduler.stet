@@ -199,14 +199,10 @@ pub fn Scheduler.choose(self, now: Situation, coverage: Coverage) -> Pick? {
   if not is_takeable.has(true) { return none }
 
   behind = shares.hours_behind(@survey, coverage, is_takeable)
-  too_low = @too_low()
   var best: Pick? = none, best_score = -F64.infinity()
-  for field, target in @targets {
-    height = target.dot(now.sky.zenith)
-    if height < too_low { continue }
-
+  @walk_high_fields(now, (field, target, height) => {
     number = coverage.group_of[field]
-    if not is_takeable[number] { continue }
+    if not is_takeable[number] { return :go_on }
 
     record = coverage.fields[field]
     group = groups[number]
@@ -223,15 +219,16 @@ pub fn Scheduler.choose(self, now: Situation, coverage: Coverage) -> Pick? {
 
     // Don't merge these loops. The compiler hoists the trigonometry of `allowed_pick` out of the
     // second, so it would then be done for every field.
+    nearness = target.dot(now.pointing)
     var has_hope = false
     for outlook in group.filters {
       if score(@weights, prospect.hoped(outlook, behind)) > best_score
-          and prospect.depths[outlook.filter] <= outlook.ample_depth {
+          and outlook.is_open_to(nearness, record) {
         has_hope = true
       }
     }
 
-    if not has_hope { continue }
+    if not has_hope { return :go_on }
     for outlook in group.filters {
       hoped = prospect.hoped(outlook, behind)
       if score(@weights, hoped) <= best_score { continue }
@@ -240,7 +237,9 @@ pub fn Scheduler.choose(self, now: Situation, coverage: Coverage) -> Pick? {
       real_score = score(@weights, @real_merits(pick, hoped, now, record))
       if real_score > best_score { (best, best_score) = (pick, real_score) }
     }
-  }
+
+    :go_on
+  })
 
   best
 }
@@ -254,38 +253,63 @@ fn Scheduler.takeable_groups(
   now: Situation,
   coverage: Coverage,
 ) -> List<Bool> {
-  too_low = @too_low()
   var is_takeable = List.filled(groups.size, false)
   var unsettled = groups.count(group => not group.filters.is_empty())
-  for field, target in @targets {
-    if unsettled == 0 { break }
-    if target.dot(now.sky.zenith) < too_low { continue }
+  if unsettled == 0 { return is_takeable }
 
+  @walk_high_fields(now, (field, target, _) => {
     number = coverage.group_of[field]
-    if is_takeable[number] { continue }
+    if is_takeable[number] { return :go_on }
 
-    // As in `choose`, merging these two loops would put the trigonometry before the cheap tests.
+    // As in `choose`, the cheap tests have a loop of their own, to keep them before the
+    // trigonometry.
     filters = groups[number].filters
     nearness = target.dot(now.pointing)
-    has_hope = filters.any(outlook => {
-      nearness >= outlook.reach_cosine
-        and coverage.fields[field].effective_seconds[outlook.filter] <= outlook.ample_depth
-    })
-
-    if has_hope
-        and filters.any(
-          outlook => @allowed_pick(field, outlook.filter, now, coverage) is not none
-        ) {
+    if filters.any(outlook => outlook.is_open_to(nearness, coverage.fields[field]))
+        and @allows_some(field, filters, now, coverage) {
       is_takeable[number] = true
       unsettled -= 1
+      if unsettled == 0 { return :stop }
     }
-  }
+
+    :go_on
+  })
 
   is_takeable
 }
 
-// A field is surely too low if the sine of its altitude is less than this.
-fn Scheduler.too_low(self) -> F64 { @survey.telescope.min_altitude.to_radians().sin() - 1e-9 }
+// Written out inside the walk, this made empty nights up to a third slower.
+fn Scheduler.allows_some(
+  self,
+  field: Size,
+  filters: [FilterOutlook],
+  now: Situation,
+  coverage: Coverage,
+) -> Bool {
+  filters.any(outlook => @allowed_pick(field, outlook.filter, now, coverage) is not none)
+}
+
+// Returns false if the field is surely too far away, or at its goal. `nearness` is its cosine from
+// the pointing.
+inline fn FilterOutlook.is_open_to(self, nearness: F64, record: FieldRecord) -> Bool {
+  nearness >= @reach_cosine and record.effective_seconds[@filter] <= @ample_depth
+}
+
+type Walk = go_on | stop
+
+// Passes `visit` each field in order, with its direction and the sine of its altitude, but leaves
+// out those that are surely too low. As an iterator, this made empty nights up to 15% slower.
+inline fn Scheduler.walk_high_fields(
+  self,
+  now: Situation,
+  visit: fn(Size, Direction, F64) -> Walk,
+) {
+  too_low = @survey.telescope.min_altitude.to_radians().sin() - 1e-9
+  for field, target in @targets {
+    height = target.dot(now.sky.zenith)
+    if height >= too_low and visit(field, target, height) is :stop { return }
+  }
+}
 
 // Replaces the merits that were only hoped for.
 fn Scheduler.real_merits(

@@ -1,14 +1,20 @@
 # skysim
 
-Plays years of telescope nights, with changing weather and moonlight, once for each pointing
-strategy. It compares the strategies by image depth, gaps between visits and same-night pairs.
+skysim helps the members of a sky survey decide how to point their telescope. Some of them want deep
+images, while others need frequent repeat visits to catch things that change. You give it your fields,
+site, filters and weather statistics, and a few *strategies*, each of which is a set of weights for the
+scheduler. It plays years of nights under each strategy, with changing weather and moonlight, and
+compares them by image depth, gaps between visits and same-night pairs.
+
+## Running it
+
+From the top of the project, build the program and play the example:
 
     stet release -o out/skysim
     out/skysim example/survey.json example/fields.csv
-    out/skysim example/survey.json example/fields.csv --nights 90 --seed 7 --out tmp/tables
 
-The example is three years over 566 southern fields, and takes under ten seconds. These are some of
-its rows:
+The example is three years over 566 southern fields, and takes under ten seconds. The report has a
+column for each strategy, and these are some of its rows:
 
                                        deep  cadence  balanced
     Share of the dark time
@@ -24,36 +30,30 @@ its rows:
     Same-night pairs
       completed                      28,245    1,045   124,317
 
-Ten years of 30-second exposures, over 2,600 fields in six filters, take about six minutes.
+So `deep` gets the deepest images, `cadence` keeps the most fields under watch, and `balanced`
+completes the most pairs. [Reading the report](#reading-the-report) says what to be careful of.
 
-A neglected field has no gaps, so read the gaps beside the `up to date` rows, which say how much of
-the sky is kept under watch. A field is *up* on a night if it's at or above the altitude limit at some
-second of the darkness, whatever the weather and the moon. It's *up to date* if it's also been exposed
-in the last `revisit_nights` nights, counting that one. `all fields` is the share of all the fields'
-nights up that were up to date, and `10th percentile` ranks each field's own share. Fields that are
-up on no night are left out of every percentile, and the report's second line counts them.
+`--nights` and `--seed` replace the survey's own length and weather, and `--out` also writes
+[tables](#the-tables) of the details to a folder:
 
-`--out` also writes each strategy's seconds to `time.csv`, each field's depths, gaps, pairs, and nights
-up and up to date to `STRATEGY-fields.csv`, and every exposure to `STRATEGY-exposures.csv`. A run that
-fails or is stopped never leaves its tables mixed with those that it was replacing. The exit code is 2
-for bad input, and 3 if output couldn't be written.
+    out/skysim example/survey.json example/fields.csv --nights 90 --seed 7 --out tmp/tables
 
-An ordinary file in a table's place is replaced only if it's empty, or begins as that table does:
-
-| Table | Begins with |
-|-|-|
-| `time.csv` | `strategy,dark,exposing,` |
-| `STRATEGY-exposures.csv` | `night,start,field,filter,` |
-| `STRATEGY-fields.csv` | `field,ra,dec,exposures,` or `field,group,ra,dec,exposures,` |
-
-Otherwise the run is refused before it's played. It names the file, exits with 2, prints no report and
-changes nothing in the folder.
+The exit code is 2 for bad input, and 3 if output couldn't be written. A large survey takes longer: ten
+years of 30-second exposures, over 2,600 fields in six filters, take about six minutes.
 
 ## The input
 
-The fields are a CSV file with the columns `name`, `ra` and `dec`, in J2000 degrees. The survey is
-JSON, so start from [the example](example/survey.json). Angles are in degrees, and seconds are whole
-numbers.
+The fields are a CSV file with the columns `name`, `ra` and `dec`, in J2000 degrees:
+
+    name,ra,dec
+    S66-00,0.0,-66
+    S66-01,15.0,-66
+
+**Multiply right ascensions by 15 if yours are in hours.** The program takes them as degrees, with no
+warning, so all your fields would be crowded below 24 degrees and the results would be wrong.
+
+The survey is a JSON file, so start from a copy of [the example](example/survey.json). Angles are in
+degrees, and seconds are whole numbers.
 
 | Setting | Meaning |
 |-|-|
@@ -82,13 +82,15 @@ can look as good or better. Add these magnitudes to `depth`, and add them all if
 These hold while the noise comes from the sky, as the program assumes. A camera's own noise makes
 very short exposures shallower still.
 
+### Weights
+
 Of all the fields and filters that it may take, the scheduler picks the one with the highest weighted
 sum, unless it's in the middle of a [sequence](#sequences). A weight that's left out is 0.
 
 | Weight | What it multiplies |
 |-|-|
 | `depth` | What an exposure would add to the stack now, as a multiple of what it would add with the field at its highest, in a clear, dark sky with median seeing. |
-| `evenness` | How shallow the field is in this filter, beside its group's average field, from -1 to 1. The average leaves out fields that are always too low. |
+| `evenness` | How shallow the field is in this filter, beside its group's average field, from -1 to 1. The average leaves out fields that are always too low, but not those that are high enough only by day. |
 | `revisit` | The nights since the field was seen, divided by `revisit_nights`, up to 2. A field that's never been seen has 2. |
 | `pair` | 1 if the field is due for a pair's second exposure, both now and when that would start. |
 | `filter_share` | The hours of exposing that the filter is [due](#shares), less those it's had. That can be negative. |
@@ -97,6 +99,38 @@ sum, unless it's in the middle of a [sequence](#sequences). A weight that's left
 | `filter_change` | The minutes of changing filters, which count against it. |
 
 [NOTES.md](NOTES.md) has the model's other rules.
+
+## Reading the report
+
+**A small difference between two strategies may be luck.** All the strategies in a run get the same
+weather, but the report doesn't show how much depends on that one draw. In a year of the example, over
+seeds 1 to 10, the median r of `deep` ran from 0.06 magnitudes deeper than that of `balanced` to 0.03
+shallower. Try several values of `--seed` before you trust a small lead.
+
+A neglected field has no gaps, so read the gaps beside the `up to date` rows, which say how much of
+the sky is kept under watch. A field is *up* on a night if it's at or above the altitude limit at some
+second of the darkness, whatever the weather and the moon. It's *up to date* if it's also been exposed
+in the last `revisit_nights` nights, counting that one. `all fields` is the share of all the fields'
+nights up that were up to date, and `10th percentile` ranks each field's own share. Fields that are
+up on no night are left out of every percentile, and the report's second line counts them.
+
+## The tables
+
+`--out` writes three kinds of table. `time.csv` has each strategy's seconds. `STRATEGY-fields.csv` has
+each field's depths, gaps and pairs, and its nights up and up to date. `STRATEGY-exposures.csv` has
+every exposure. A run that fails or is stopped never leaves its tables mixed with those that it was
+replacing.
+
+An ordinary file in a table's place is replaced only if it's empty, or begins as that table does:
+
+| Table | Begins with |
+|-|-|
+| `time.csv` | `strategy,dark,exposing,` |
+| `STRATEGY-exposures.csv` | `night,start,field,filter,` |
+| `STRATEGY-fields.csv` | `field,ra,dec,exposures,` or `field,group,ra,dec,exposures,` |
+
+Otherwise the run is refused before it's played. It names the file, exits with 2, prints no report and
+changes nothing in the folder.
 
 ## Groups
 
@@ -163,8 +197,8 @@ many times in each of the group's other filters, in the survey's order. With g, 
   It counts toward depth, visits, pairs and the group's hours like any other, and has its own row in
   `STRATEGY-exposures.csv`.
 - A sequence ends early if dawn or the dome's closing would cut its next exposure short, or if that
-  would be too low, too near the moon or past the group's `max_hours`. The weights pick again at once,
-  and the rest is never made up.
+  would be too low, too near the moon or past the group's `max_hours`, even if a later filter's would
+  fit. The weights pick again at once, and the rest is never made up.
 - It passes over a filter as soon as the field has reached its goal there, and goes on to the next.
   So leave out `depth_goals` if you need every color all season.
 
@@ -174,7 +208,7 @@ of the group's hours, so its stacks end up as much as 0.6 magnitudes shallower.
 
 ## What's proved, and what's tested
 
-**Proved**
+**Proved.** `stet prove` shows that these rules hold, whatever the survey.
 - **Time.** The seconds counted as exposing, moving, changing filters, idle and closed add up to
   exactly the season's dark seconds, and no second is counted twice. The exposing seconds are those of
   the season's exposures, and each exposure lies in its own night's darkness.
@@ -212,30 +246,35 @@ every second of every exposure in the tests' seasons.
 about pairs relies on that, and the program would stop if it were false.
 
 **Only tested.** The proofs take the input, the sky, the weather and the depths as the program has
-worked them out, so a mistake there could give a wrong answer without breaking a proof.
-- **Input.** Reading both files, including which group each field is in, and accepting every good
-  survey.
-- **The sky.** The positions of the sun, moon and fields, against published values. Dusk and dawn.
+worked them out, so a mistake there could give a wrong answer without breaking a proof. `stet test`
+checks the following on chosen and generated cases.
+- **Input.** Both files are read correctly, each field is put in its own group, and good surveys are
+  accepted.
+- **The sky.** The positions of the sun, the moon and the fields agree with published values, and
+  dusk and dawn come at the right times.
 - **The weather.** It has the statistics that were given, month by month, and is the same for every
   strategy.
-- **Depths** of exposures and of stacks, against cases worked out by hand.
+- **Depths.** Those of exposures and of stacks agree with cases that were worked out by hand.
 - **Choices.** The best-scoring field is picked, and one is found if there is one. No exposure that's
   allowed is refused, so no sequence ends needlessly. No pair is missed.
 - **Costs.** Moves and filter changes are paid for in full, and the season's separate totals of moving,
   changing, idle and closed seconds are right. Whole seasons are compared, exposure by exposure, with
   a plain version.
-- **Groups.** Which groups and filters count, and what each is due. The share of a group that can't be
-  taken makes no difference to the pick. A group's own `revisit_nights`, and its average for `evenness`.
-  In a survey without groups, `group_share` and a `group` column change nothing.
-- **The nights when a field is up or exposed.** It's up on each night when it's exposed, and on the
-  same nights for every strategy and weather seed. The percentiles rank just the fields that are ever
-  up, and fields that are always too low change nothing about the others.
-- **Output.** The rest of the report and the tables, including percentages, printed times, the groups'
-  rows and columns, and that each exposure gets one row. Tables are replaced together, through kills,
-  power cuts, disk failures and a second run. A file that doesn't begin like its table is left alone.
+- **Groups.** The right groups and filters count toward shares, and each is due the right time. The
+  share of a group that can't be taken makes no difference to the pick. A group has its own
+  `revisit_nights`, and its own average for `evenness`. In a survey without groups, `group_share` and a
+  `group` column change nothing.
+- **The nights when a field is up or exposed.** A field is up on each night when it's exposed, and on
+  the same nights for every strategy and weather seed. The percentiles rank just the fields that are
+  ever up, and fields that are always too low change nothing about the others.
+- **Output.** The rest of the report and the tables are right, including percentages, printed times
+  and the groups' rows and columns, and each exposure gets one row. Tables are replaced together,
+  through kills, power cuts, disk failures and a second run. A file that doesn't begin like its table
+  is left alone.
 
-test/audit.py works out a real run's altitudes, moon distances, depths, gaps, pairs, nights up and
-report again, with formulas of its own. test/other_site.py does that for a survey with different
-settings, test/groups.py for one with groups, test/sequences.py for one with sequences, and
-slow/decade.py for ten years. test/examples.py checks that both examples' output hasn't changed, and
-test/spent.py that nights are quick once a group's hours have run out.
+`stet test --scripts` also tries the built program. test/audit.py works out a real run's altitudes,
+moon distances, depths, gaps, pairs, nights up and report again, with formulas of its own.
+test/other_site.py does that for a survey with different settings, test/groups.py for one with groups,
+and test/sequences.py for one with sequences. test/examples.py checks that both examples' output hasn't
+changed, and test/spent.py checks that nights are quick once a group's hours have run out.
+slow/decade.py audits ten years, and has to be run by hand.
